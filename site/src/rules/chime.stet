@@ -1,0 +1,89 @@
+// A design for a wind chime, and the changes that someone can make to it.
+import json { Json }
+import ./notes { Note, Scale }
+import ./tubes { HangingPoint, Metal, Tube }
+
+pub const min_tubes = 3
+pub const max_tubes = 8
+
+// The tubes are listed clockwise around the striker, so the last hangs beside the first.
+pub type Chime {
+  pub readonly scale: Scale,
+  pub readonly metal: Metal,
+  pub readonly tubes: List<Tube>,
+}
+  claim min_tubes <= @tubes.size <= max_tubes
+  // No two tubes share a note, so everywhere else a note is enough to name a tube.
+  // allow(slow-guard): there are at most eight tubes.
+  claim every later in 0..@tubes.size {
+    every earlier in 0..later { @tubes[earlier].note != @tubes[later].note }
+  }
+
+pub Chime is Json
+
+// Whether there are enough tubes, and not too many, each with a note of its own.
+fn can_hang(tubes: [Tube]) -> Bool {
+  claim result
+    == (min_tubes <= tubes.size <= max_tubes and every later in 0..tubes.size {
+      every earlier in 0..later { tubes[earlier].note != tubes[later].note }
+    })
+
+  for later in 0..tubes.size {
+    for earlier in 0..later {
+      if tubes[earlier].note == tubes[later].note { return false }
+    }
+  }
+
+  min_tubes <= tubes.size <= max_tubes
+}
+
+// One octave of the scale, hung in rising order.
+pub fn Chime.new(scale: Scale, metal: Metal) -> Chime {
+  octave = scale.octave().map(note => Tube { note })
+  if not can_hang(octave) { panic("a scale's octave doesn't fit on a chime") }
+  Chime { scale, metal, tubes: octave }
+}
+
+pub fn Chime.order(self) -> List<Note> { @tubes.map(tube => tube.note) }
+
+pub fn Chime.place_of(self, note: Note) -> Size? { @tubes.find_where(tube => tube.note == note) }
+
+pub fn Chime.tube(self, note: Note) -> Tube? { @tubes[try @place_of(note)] }
+
+pub fn Chime.has(self, note: Note) -> Bool { @tubes.any(tube => tube.note == note) }
+
+pub fn Chime.is_full(self) -> Bool { @tubes.size == max_tubes }
+
+pub fn Chime.is_bare(self) -> Bool { @tubes.size == min_tubes }
+
+// The tubes keep their notes, so their lengths change.
+pub fn Chime.set_metal(edit self, metal: Metal) { @metal = metal }
+
+// Adds a tube after the last one, unless the chime is full or has that note already.
+pub fn Chime.hang(edit self, note: Note) {
+  if not @is_full() and not @has(note) { @tubes.push(Tube { note }) }
+}
+
+// Removes a tube, unless too few would be left.
+pub fn Chime.take_down(edit self, note: Note) {
+  place = @place_of(note) else return
+  if not @is_bare() { _ = @tubes.remove(place) }
+}
+
+// Cuts a tube to the length of another note, unless the chime has that note already.
+pub fn Chime.recut(edit self, note: Note, new_note: Note) {
+  place = @place_of(note) else return
+  if not @has(new_note) { @tubes[place].note = new_note }
+}
+
+pub fn Chime.move_cord(edit self, note: Note, hanging_point: HangingPoint) {
+  place = @place_of(note) else return
+  @tubes[place].hanging_point = hanging_point
+}
+
+// Hangs just these notes, in this order, unless no chime could have them. A tube that stays keeps
+// its hanging point.
+pub fn Chime.rehang(edit self, order: [Note]) {
+  rehung = order.map(note => @tube(note) else Tube { note })
+  if can_hang(rehung) { @tubes = rehung }
+}

@@ -1,0 +1,50 @@
+import json
+
+fn pentatonic() -> Chime { Chime(:major_pentatonic, :brass) }
+
+test "every scale makes a chime" {
+  scale = each(Scale.all)
+  expect Chime(scale, :steel).order() == scale.octave()
+}
+
+test "tubes are hung once each, until there are eight" {
+  var chime = pentatonic()
+  for note in [72, 67, 67, 69, 86] { chime.hang(note) }
+  expect chime.order() == [72, 74, 76, 79, 81, 84, 67, 69]
+}
+
+test "tubes are taken down until there are three" {
+  var chime = pentatonic()
+  for note in [67, 74, 84, 72, 76] { chime.take_down(note) }
+  expect chime.order() == [76, 79, 81]
+}
+
+test "a recut tube keeps its place and its hanging point, and can't take another's note" {
+  var chime = pentatonic()
+  chime.move_cord(74, 400)
+  chime.recut(74, 76)
+  chime.recut(74, 75)
+  expect chime.order() == [72, 75, 76, 79, 81, 84]
+  expect chime.tubes[1].hanging_point == 400
+}
+
+test "hanging points go with their tubes to a new order" {
+  var chime = pentatonic()
+  chime.move_cord(74, 400)
+  chime.rehang([74, 67, 72])
+  expect chime.tubes
+    == [Tube { note: 74, hanging_point: 400 }, Tube { note: 67 }, Tube { note: 72 }]
+}
+
+test "an order with too few notes, or one of them twice, changes nothing" {
+  var chime = pentatonic()
+  chime.rehang([72, 74])
+  chime.rehang([72, 74, 72])
+  expect chime == pentatonic()
+}
+
+test "a saved chime reads back, unless it has been given two tubes of one note" {
+  saved = json.encode(pentatonic())
+  expect json.try_decode<Chime>(saved) == pentatonic()
+  expect json.try_decode<Chime>(saved.replace("74", "72")) is none
+}
