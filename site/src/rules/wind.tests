@@ -1,0 +1,14 @@
+test "a gust blows the way that it was fanned, and dies away" {
+  var wind = Wind { breeze: :still }
+  expect wind.blowing().length() == 0.0
+  wind.fan(Vector { x: -2.0 })
+  expect wind.blowing() == Vector { x: -2.0 }
+  wind.advance(10.0)
+  expect wind.blowing().length() < 0.001
+}
+
+test "frantic fanning makes no more than the strongest gust" {
+  var wind = Wind { breeze: :still }
+  for _ in 0..100 { wind.fan(Vector { y: 50.0 }) }
+  expect wind.blowing() == Vector { y: 3.0 }
+}
