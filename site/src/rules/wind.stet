@@ -4,7 +4,7 @@ import ./vector { Vector, heading }
 
 pub table Breeze | label: Str | strength: F64 {
   still          | "Still"    | 0.0
-  light          | "Light"    | 0.55
+  light          | "Light"    | 0.52
   brisk          | "Brisk"    | 1.2
 }
 
