@@ -1,0 +1,41 @@
+const pentatonic: List<Note> = [84, 72, 74, 76, 79, 81]
+
+fn spelled(text: Str) -> Text { notes.names(Tune.read(text, pentatonic).notes) }
+
+test "notes can be in either case, and be set apart in several ways or not at all" {
+  expect spelled(each("E D C D", " e,d | c-d\n", "EDCD", "E → D C D.")) == "E5 D5 C5 D5"
+  expect spelled("  ") == ""
+}
+
+test "sharps, flats and octaves are read" {
+  expect spelled("F# F♯ Bb b♭4 bb b Cb6 B#5 C6") == "F♯5 F♯5 B♭5 B♭4 B♭5 B5 B5 C6 C6"
+}
+
+test "a letter alone, or in an octave that's out of reach, is the lowest tube of that name" {
+  expect Tune.read("C G C2 G9", [84, 79, 67]).notes == [84, 67, 84, 67]
+}
+
+test "a word that isn't all notes is skipped whole" {
+  expect Tune.read("C doh H é C55 D", pentatonic)
+    == Tune { notes: [72, 74], skipped: ["doh", "H", "é", "C55"] }
+}
+
+test "every note's name reads back" (written: List<Note>, hung: List<Note>) {
+  expect Tune.read(notes.names(written), hung) == Tune { notes: written }
+}
+
+test "any text means the same, whatever order the tubes hang in" (text: Text, hung: List<Note>) {
+  expect Tune.read("{text} C G A", hung) == Tune.read("{text} C G A", hung.sorted())
+}
+
+test "missing notes are added, and unused tubes make way only when there's no room" {
+  expect Tune.read("B F C F", pentatonic).completed(pentatonic) == some(pentatonic + [77, 83])
+  expect Tune.read("A F B G4", pentatonic).completed(pentatonic).map(order => notes.names(order))
+    == "C6 C5 D5 E5 A5 G4 F5 B5"
+  expect Tune.read("C C# D Eb E F F# G A", pentatonic).completed(pentatonic) is none
+}
+
+test "every song can be read, and fits on a chime" {
+  tune = Tune.read(each(Song.all).text, pentatonic)
+  expect tune.skipped.is_empty() and tune.completed(pentatonic) is not none
+}
