@@ -84,6 +84,8 @@ pub fn Chime.move_cord(edit self, note: Note, hanging_point: HangingPoint) {
 // Hangs just these notes, in this order, unless no chime could have them. A tube that stays keeps
 // its hanging point.
 pub fn Chime.rehang(edit self, order: [Note]) {
+  claim @order() == order or identical(self, old self)
+
   rehung = order.map(note => @tube(note) else Tube { note })
   if can_hang(rehung) { @tubes = rehung }
 }
