@@ -1,0 +1,4 @@
+// The chime that's being designed.
+import ../rules/chime { Chime }
+
+pub var current = Chime(:major_pentatonic, :aluminum)
