@@ -33,3 +33,4 @@ body { background: #16131f }
 
 .beam h1 { margin: 0; font-size: 1.6rem; font-weight: 500; color: #ffe6bd; white-space: nowrap }
 .beam p { margin: 0; color: #d9bd9e }
+.beam button { flex: none; margin-inline-start: auto }

@@ -1,13 +1,34 @@
+import icons { Icon }
+import ./audio/speaker { Speaker }
+import ./audio/synthesizer { Synthesizer }
+import ./state/sound
 import ./views/stage { Stage }
+
+with Speaker = Synthesizer {}
 
 view Page() {
   <div class="porch dark">
     <header class="beam">
       <h1>"Porch Wind Chimes"</h1>
       <p>"Hang some tubes, fan a breeze, and hear which melodies they favor."</p>
+      <SoundButton/>
     </header>
     <main>
       <Stage/>
     </main>
   </div>
+}
+
+view SoundButton() {
+  <button
+    class.primary={sound.switch == :untouched}
+    disabled={sound.switch == :unavailable}
+    on.click={sound.toggle()}
+  >
+    match sound.switch {
+      :on => { <Icon name={icons.volume_x}/> "Mute" }
+      :untouched | :off => { <Icon name={icons.volume_2}/> "Turn sound on" }
+      :unavailable => "No sound here"
+    }
+  </button>
 }

@@ -1,9 +1,11 @@
 // The wind and the swinging chime, moved on a frame at a time.
+import math { tau }
 import ../rules/motion { Motion }
 import ../rules/rig { Rig }
 import ../rules/vector { Vector, heading }
 import ../rules/wind { Breeze, Wind }
 import ./design
+import ./sound
 
 pub var breeze: Breeze = if Window.matches_media("(prefers-reduced-motion: reduce)") {
   :still
@@ -25,7 +27,10 @@ pub fn set_breeze(chosen: Breeze) {
 
 pub fn fan(push: Vector) { @air.fan(push) }
 
-pub fn send_gust() { fan(heading(F64(Random.below(628)) / 100.0) * 2.2) }
+pub fn send_gust() {
+  sound.wake()
+  fan(heading(tau * F64(Random.below(360)) / 360.0) * 2.2)
+}
 
 task follow_design {
   restart on design.current
@@ -43,7 +48,8 @@ task blow {
     seconds = min(now - last_frame, 100.0) / 1000.0
     last_frame = now
     elapsed += seconds
-    _ = @swinging.run(edit @air, until: elapsed)
+    for strike in @swinging.run(edit @air, until: elapsed) { sound.ring(strike.note, strike.speed) }
+    sound.set_wind(@air.blowing().length())
     @drift += @air.blowing() * seconds
   }
 }

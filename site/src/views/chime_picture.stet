@@ -1,5 +1,7 @@
 // The chime, seen from the side and a little above. Its units are millimeters from the canopy.
 import math { pi }
+import ../state/sound
+import ./note_colors { hue }
 import ../rules/rig { HungTube, sail_drop, striker_drop, tube_radius }
 import ../rules/notes
 import ../rules/vector { Vector, heading }
@@ -83,6 +85,7 @@ view HangingTube(tube: HungTube, offset: Vector) {
 
   <g
     class="tube"
+    style.--hue={hue(tube.note)}
     transform="translate({@hook.x} {@hook.y + @swing.y}) rotate({lean(@swing.x, striker_drop)})"
   >
     <rect
@@ -94,6 +97,7 @@ view HangingTube(tube: HungTube, offset: Vector) {
       rx={half_width}
       ry="3"
     />
+    <Ringing tube={tube} is_on_left={@hook.x < 0.0}/>
     <ellipse cy={tube.top + 3.0} rx={half_width - 1.5} ry="2.5" fill="#221a26"/>
     <path
       class="cord"
@@ -104,6 +108,29 @@ view HangingTube(tube: HungTube, offset: Vector) {
       {notes.name(tube.note)}
     </text>
   </g>
+}
+
+// A tube glows for as long as it rings, and each blow sends its name floating off.
+view Ringing(tube: HungTube, is_on_left: Bool) {
+  for ring in sound.rings.filter(ring => ring.note == tube.note) {
+    <rect
+      class="glow"
+      x={-half_width}
+      y={tube.top}
+      width={2.0 * half_width}
+      height={tube.length}
+      rx="6"
+      style.--loudness={ring.loudness}
+      style.animation-duration="{ring.seconds}s"
+    />
+    <text
+      class="floating-note"
+      class.leftward={is_on_left}
+      y={striker_drop + F64(ring.id % 4) * 30.0}
+    >
+      {notes.name(ring.note)}
+    </text>
+  }
 }
 
 view StrikerAndSail() {

@@ -4,6 +4,7 @@ import ../rules/vector { Vector }
 import ../rules/wind { Breeze }
 import ../state/design
 import ../state/porch
+import ../state/sound
 import ./backdrop { Backdrop }
 import ./chime_picture { ChimePicture }
 
@@ -40,6 +41,7 @@ pub view Stage() {
       viewBox="-150 {top} 300 {height}"
       role="img"
       aria-label="The wind chime"
+      on.click={sound.wake()}
       on.pointermove={sweep(event)}
     >
       <Fireflies/>

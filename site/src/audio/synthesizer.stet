@@ -1,0 +1,127 @@
+// Makes the sound with Web Audio. A tube is a few fading sine waves, and the wind is filtered
+// noise.
+import browser
+import random
+import ../rules/tubes { Partial }
+import ./speaker { Speaker, Tone }
+
+// In a gale the oldest tones are dropped, by when they're too faint to be missed.
+const most_voices = 28
+const highest_hertz = 15_000.0
+
+// No real tube is quite round, so its note is two pitches this far apart, which beat slowly.
+const beat_hertz = 1.3
+
+// A browser allows sound only after a click or a key press, so the mixer isn't made until then.
+var mixer: Mixer? = none
+
+pub data Synthesizer {}
+
+pub Synthesizer is Speaker {
+  fn turn_on(self) -> Bool {
+    if synthesizer.mixer is none and window.supports("AudioContext") {
+      synthesizer.mixer = Mixer(AudioContext())
+    }
+
+    ready = synthesizer.mixer else return false
+    resume(ready.context)
+    ready.glide(ready.volume.gain, 0.9)
+    true
+  }
+
+  fn turn_off(self) {
+    if synthesizer.mixer is some(ready) { ready.glide(ready.volume.gain, 0.0) }
+  }
+
+  fn play(self, tone: Tone) {
+    if edit synthesizer.mixer is some(ready) { ready.play(tone) }
+  }
+
+  fn set_wind(self, strength: F64) {
+    ready = synthesizer.mixer else return
+    ready.glide(ready.wind_volume.gain, 0.03 * strength)
+    ready.glide(ready.wind_filter.frequency, 220.0 + 200.0 * strength)
+  }
+}
+
+// A phone suspends the sound for a call, and may not bring it back unasked.
+action resume(context: AudioContext) {
+  restart if running
+
+  await context.resume()
+}
+
+type Mixer {
+  context: AudioContext,
+  volume: GainNode,
+  wind_volume: GainNode,
+  wind_filter: BiquadFilterNode,
+  voices: List<Voice> = [],
+}
+
+// The nodes that sound one strike.
+data Voice { volume: GainNode, waves: List<OscillatorNode> }
+
+fn Mixer.new(context: AudioContext) -> Mixer {
+  volume = GainNode(context, gain: 0)
+  limiter = DynamicsCompressorNode(context, threshold: -14, knee: 10, ratio: 16, attack: 0.002)
+  volume.connect(limiter)
+  limiter.connect(context.destination)
+
+  hiss = AudioBufferSourceNode(context, buffer: noise(), loop_value: true)
+  wind_filter = BiquadFilterNode(context, type: :lowpass, frequency: 220)
+  wind_volume = GainNode(context, gain: 0)
+  hiss.connect(wind_filter)
+  wind_filter.connect(wind_volume)
+  wind_volume.connect(volume)
+  hiss.start()
+  Mixer { context, volume, wind_volume, wind_filter }
+}
+
+fn noise() -> AudioBuffer {
+  var rng = random.new(1)
+  samples = List.filled_by(66_150, _ => F32(rng.float() * 2.0 - 1.0))
+  buffer = AudioBuffer(length: samples.size, sample_rate: 22_050)
+  buffer.copy_to_channel(Float32Array(samples), 0)
+  buffer
+}
+
+// A sudden change would click.
+fn Mixer.glide(self, setting: AudioParam, target: F64) {
+  setting.set_target_at_time(target, @context.current_time, 0.06)
+}
+
+fn Mixer.play(edit self, tone: Tone) {
+  volume = GainNode(@context, gain: 0.16 * tone.loudness)
+  panner = StereoPannerNode(@context, pan: tone.pan)
+  volume.connect(panner)
+  panner.connect(@volume)
+
+  note = tone.partials[0]
+  twin = Partial { ..note, hertz: note.hertz + beat_hertz, level: note.level / 4.0 }
+  audible = (tone.partials + [twin]).filter(partial => partial.hertz < highest_hertz)
+  waves = audible.map(partial => @start_wave(partial, volume))
+  @voices.push(Voice { volume, waves })
+  if @voices.size > most_voices { @drop_oldest() }
+}
+
+fn Mixer.start_wave(self, partial: Partial, output: GainNode) -> OscillatorNode {
+  now = @context.current_time
+  envelope = GainNode(@context, gain: 0)
+  envelope.gain.set_value_at_time(0, now)
+  envelope.gain.linear_ramp_to_value_at_time(partial.level, now + 0.002)
+  envelope.gain.exponential_ramp_to_value_at_time(partial.level / 1000.0, now + partial.seconds)
+  envelope.connect(output)
+
+  wave = OscillatorNode(@context, frequency: partial.hertz)
+  wave.connect(envelope)
+  wave.start(now)
+  wave.stop(now + partial.seconds)
+  wave
+}
+
+fn Mixer.drop_oldest(edit self) {
+  oldest = @voices.remove(0)
+  @glide(oldest.volume.gain, 0.0)
+  for wave in oldest.waves { wave.stop(@context.current_time + 0.4) }
+}

@@ -1,0 +1,56 @@
+// Whether the sound is on, and which tubes are ringing.
+import ../audio/speaker { Speaker, Tone }
+import ../rules/notes { Note }
+import ../rules/rig
+import ./design
+
+// It's `untouched` until someone first turns it on.
+pub type Switch = untouched | on | off | unavailable
+
+pub var switch = Switch.untouched
+
+// A recent blow to a tube, for the pictures to show. They show it even while the sound is off.
+pub data Ring { key id: Int, note: Note, loudness: F64, seconds: F64 }
+
+const most_rings = 16
+
+pub var rings: List<Ring> = []
+
+fn turn_on() {
+  @switch = if Speaker.turn_on() { :on } else { :unavailable }
+}
+
+pub fn toggle() {
+  if @switch != :on { return turn_on() }
+  Speaker.turn_off()
+  @switch = :off
+}
+
+// Call this from a click that asks to hear something. It never overrules someone who chose quiet.
+pub fn wake() {
+  if @switch == :untouched { turn_on() }
+}
+
+pub fn set_wind(strength: F64) {
+  if @switch == :on { Speaker.set_wind(strength) }
+}
+
+// Rings a tube that has been hit at this many millimeters a second.
+pub fn ring(note: Note, speed: F64) {
+  chime = design.current
+  place = chime.place_of(note) else return
+  partials = chime.tubes[place].partials(chime.metal)
+  loudness = min(speed / 300.0, 1.0).pow(0.6)
+
+  @rings.push(Ring {
+    id: (@rings.last()?.id else 0) + 1,
+    note,
+    loudness,
+    seconds: partials[0].seconds,
+  })
+
+  if @rings.size > most_rings { _ = @rings.remove(0) }
+
+  pan = 0.6 * rig.toward_place(place, chime.tubes.size).x
+  if @switch == :on { Speaker.play(Tone { partials, loudness, pan }) }
+}
