@@ -8,6 +8,18 @@
   --radius: 10px;
 }
 
+/* The look's grays are tinted to match the evening sky. */
+.porch {
+  --background: #17152b;
+  --card: #221f3b;
+  --popover: #221f3b;
+  --muted: #2b2748;
+  --secondary: #322d52;
+  --accent: #3d3763;
+  --border: #3a3558;
+  --muted-foreground: #b4aecd;
+}
+
 body { background: #16131f }
 
 .metal-aluminum { --metal-shade: #6f7596; --metal-body: #c3cadf; --metal-shine: #ffffff }
@@ -16,7 +28,11 @@ body { background: #16131f }
 .metal-steel { --metal-shade: #323c4e; --metal-body: #8494a8; --metal-shine: #dcebf5 }
 
 .porch { display: grid; grid-template: auto minmax(0, 1fr) / minmax(0, 1fr); height: 100dvh }
-.porch > main { display: grid }
+
+/* The stage fills the window, and a panel floats over each side of it. */
+.porch > main { display: grid; grid-template: minmax(0, 1fr) / var(--side) 1fr var(--side); --side: clamp(23rem, 31vw, 30rem) }
+.stage { grid-area: 1 / 1 / 2 / 4 }
+.listening { grid-area: 1 / 3 }
 
 /* The title is painted on the beam that the chime hangs from. */
 .beam {
@@ -34,3 +50,38 @@ body { background: #16131f }
 .beam h1 { margin: 0; font-size: 1.6rem; font-weight: 500; color: #ffe6bd; white-space: nowrap }
 .beam p { margin: 0; color: #d9bd9e }
 .beam button { flex: none; margin-inline-start: auto }
+
+.panel {
+  z-index: 1;
+  display: flex;
+  flex-direction: column;
+  gap: 0.6rem;
+  align-self: start;
+  max-height: calc(100% - 1.5rem);
+  margin: 0.75rem;
+  padding: 0.9rem 1rem 1rem;
+  overflow-y: auto;
+  scrollbar-width: thin;
+  background: #17152be6;
+  border: 1px solid #ffffff1f;
+  border-radius: 16px;
+}
+
+.panel h2 { margin: 0; font-size: 1.3rem; font-weight: 500; color: #ffe6bd }
+.panel p { margin: 0 }
+.panel hgroup p, .panel .muted { font-size: 0.8125rem }
+
+.chips { display: flex; flex-wrap: wrap; align-items: center; gap: 3px; min-height: 1.5rem }
+.latest { justify-content: center }
+
+.note-chip {
+  min-width: 1.9rem;
+  padding: 0 2px;
+  border-radius: 1rem;
+  font-size: 0.75rem;
+  font-weight: 700;
+  line-height: 1.4rem;
+  text-align: center;
+  color: #1b1626;
+  background: oklch(0.8 0.13 var(--hue));
+}

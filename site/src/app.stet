@@ -2,6 +2,7 @@ import icons { Icon }
 import ./audio/speaker { Speaker }
 import ./audio/synthesizer { Synthesizer }
 import ./state/sound
+import ./views/listening { Listening }
 import ./views/stage { Stage }
 
 with Speaker = Synthesizer {}
@@ -15,6 +16,7 @@ view Page() {
     </header>
     <main>
       <Stage/>
+      <Listening/>
     </main>
   </div>
 }

@@ -1,4 +1,5 @@
-import test_tabs { BrowserTab, open_tab }
+import test_tabs { BrowserTab, open_tab, wait }
+import ./rules/notes { Note }
 import ./audio/speaker { Speaker, Tone }
 
 // Opens the page in still air, with few frames, so that a long wait is quick.
@@ -7,6 +8,23 @@ pub fn open_porch() -> BrowserTab {
   tab.set_frame_rate(10)
   tab.click("Still")
   tab
+}
+
+// Plays a brisk breeze aloud, and then lets the chime come to rest.
+pub fn play_for(tab: BrowserTab, time: Duration) {
+  tab.click("Turn sound on")
+  tab.click("Brisk")
+  wait(time)
+  tab.click("Still")
+  wait(10s)
+}
+
+// The name of each note that the speaker has played, worked out from its pitch.
+pub fn heard() -> List<Text> {
+  Speaker.play.calls.map(call => {
+    number = 69.0 + 12.0 * (call.args.tone.partials[0].hertz / 440.0).log2()
+    notes.name(Note.of(number.round().to_int() else 0) else panic("that pitch is no tube's"))
+  })
 }
 
 pub data SilentSpeaker {}

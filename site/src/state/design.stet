@@ -2,3 +2,4 @@
 import ../rules/chime { Chime }
 
 pub var current = Chime(:major_pentatonic, :aluminum)
+pub live order = @current.order()

@@ -5,7 +5,10 @@ import ../rules/rig { Rig }
 import ../rules/vector { Vector, heading }
 import ../rules/wind { Breeze, Wind }
 import ./design
+import ./recording
 import ./sound
+
+const skip_per_frame = 3.0
 
 pub var breeze: Breeze = if Window.matches_media("(prefers-reduced-motion: reduce)") {
   :still
@@ -19,6 +22,11 @@ pub var swinging = Motion(Rig(design.current))
 pub var drift = Vector {}
 
 var air = Wind { breeze: @breeze }
+var elapsed = 0.0
+var seconds_to_skip = 0.0
+
+pub live is_skipping = @seconds_to_skip > 0.0
+live designed = Rig(design.current)
 
 pub fn set_breeze(chosen: Breeze) {
   @breeze = chosen
@@ -32,24 +40,33 @@ pub fn send_gust() {
   fan(heading(tau * F64(Random.below(360)) / 360.0) * 2.2)
 }
 
-task follow_design {
-  restart on design.current
+// Plays five minutes in a moment, without the sound. Nothing would come of that in still air.
+pub fn skip_ahead() {
+  if @breeze == :still { set_breeze(:light) }
+  @seconds_to_skip = 300.0
+}
 
-  @swinging.refit(Rig(design.current))
+fn advance(seconds: F64) {
+  if @swinging.rig != @designed { @swinging.refit(@designed) }
+  @elapsed += seconds
+  for strike in @swinging.run(edit @air, until: @elapsed) {
+    recording.add(strike.note)
+    if not @is_skipping { sound.ring(strike.note, strike.speed) }
+  }
+
+  sound.set_wind(@air.blowing().length())
+  @seconds_to_skip = max(@seconds_to_skip - seconds, 0.0)
 }
 
 task blow {
   var last_frame = await Window.next_frame()
-  var elapsed = 0.0
   loop {
     now = await Window.next_frame()
 
     // A hidden tab gets no frames, so a long gap counts as a short one.
     seconds = min(now - last_frame, 100.0) / 1000.0
     last_frame = now
-    elapsed += seconds
-    for strike in @swinging.run(edit @air, until: elapsed) { sound.ring(strike.note, strike.speed) }
-    sound.set_wind(@air.blowing().length())
+    advance(if @is_skipping { skip_per_frame } else { seconds })
     @drift += @air.blowing() * seconds
   }
 }

@@ -1,0 +1,72 @@
+import test_tabs { BrowserTab, css, wait }
+import ../audio/speaker { Speaker }
+import ../helpers { SilentSpeaker, heard, open_porch, play_for }
+import ../rules/vector { Vector }
+
+with test_tabs, Speaker = SilentSpeaker {}
+
+// How often each note followed each other one, going by what the speaker played.
+fn heard_pairs() -> Map<(Text, Text), Int> {
+  played = heard()
+  var pairs = Map<(Text, Text), Int>()
+  for at in 1..played.size { pairs.get_or_insert((played[at - 1], played[at]), 0) += 1 }
+  pairs
+}
+
+// The first two numbers in an attribute.
+fn point_in(tab: BrowserTab, selector: Str, attribute: Str) -> Vector {
+  text = (tab.attribute(css(selector), attribute) else "")
+    .replace("translate(", "")
+    .replace(")", "")
+    .replace(",", " ")
+  numbers = text.words().list().filter_map(word => word.to_float())
+  Vector { x: numbers[0], y: numbers[1] }
+}
+
+test "the arrows, the count and the latest strikes are just what the speaker played" {
+  tab = open_porch()
+  play_for(tab, 15s)
+  played = heard()
+  expect played.size > 30
+  expect tab.texts(css(".strike-count")) == ["{played.size} strikes"]
+  expect tab.texts(css(".latest .note-chip")) == played[played.size - 9..]
+
+  expect tab.count(css(".arrow")) == heard_pairs().size
+  for (from, to), count in heard_pairs() {
+    tip = point_in(tab, ".arrow[aria-label='{from} to {to}: {count}'] polygon", "points")
+    target = point_in(tab, "[aria-label='Only arrows from {to}']", "transform")
+    expect (tip - target).length() < 22.0
+  }
+}
+
+test "picking a tube shows just its arrows, each with its number, until it's picked again" {
+  tab = open_porch()
+  play_for(tab, 15s)
+  tab.click("Only arrows from E5")
+  var expected = 0
+  for (from, to), count in heard_pairs() {
+    if from != "E5" { continue }
+    expected += 1
+    expect tab.texts(css(".arrow[aria-label^='E5 to {to}'] text")) == ["{count}"]
+  }
+
+  expect expected > 1 and tab.count(css(".arrow")) == expected
+  tab.press_in("Only arrows from E5", "enter")
+  expect tab.count(css(".arrow")) == heard_pairs().size
+}
+
+test "skipping ahead records five minutes in silence, even from still air, and Clear forgets them" {
+  tab = open_porch()
+  tab.click("Turn sound on")
+  tab.click("Skip 5 minutes")
+  expect tab.is_disabled("Skip 5 minutes")
+  expect test_tabs.becomes_true(20s, () => tab.is_enabled("Skip 5 minutes"))
+  count = tab.texts(css(".strike-count"))[0].cut(' ').0.to_int() else 0
+  expect 250 < count < 400 and heard().size < 3
+
+  tab.click("Still")
+  wait(10s)
+  tab.click("Clear")
+  expect tab.is_visible("0 strikes") and tab.count(css(".arrow")) == 0
+  expect tab.is_visible("Nothing has struck yet. Fan a gust.") and tab.is_disabled("Clear")
+}
