@@ -2,6 +2,7 @@ import icons { Icon }
 import ./audio/speaker { Speaker }
 import ./audio/synthesizer { Synthesizer }
 import ./state/sound
+import ./views/designing { Designing }
 import ./views/listening { Listening }
 import ./views/stage { Stage }
 
@@ -16,6 +17,7 @@ view Page() {
     </header>
     <main>
       <Stage/>
+      <Designing/>
       <Listening/>
     </main>
   </div>

@@ -1,4 +1,4 @@
-import test_tabs { BrowserTab, open_tab, wait }
+import test_tabs { BrowserTab, css, open_tab, wait }
 import ./rules/notes { Note }
 import ./audio/speaker { Speaker, Tone }
 
@@ -9,6 +9,9 @@ pub fn open_porch() -> BrowserTab {
   tab.click("Still")
   tab
 }
+
+// The notes round the map.
+pub fn hung(tab: BrowserTab) -> Text { tab.texts(css(".map .note text")).join(" ") }
 
 // Plays a brisk breeze aloud, and then lets the chime come to rest.
 pub fn play_for(tab: BrowserTab, time: Duration) {

@@ -1,0 +1,68 @@
+import test_tabs { css, open_blank_tab, open_tab, wait }
+import ../audio/speaker { Speaker }
+import ../helpers { SilentSpeaker, heard, hung, open_porch, play_for }
+
+with test_tabs, Speaker = SilentSpeaker {}
+
+test "a new scale is hung, drawn and heard, and keeps the metal" {
+  tab = open_porch()
+  tab.click("Copper")
+  tab.type("Scale", "Blues")
+  expect hung(tab) == "C5 E♭5 F5 F♯5 G5 B♭5 C6"
+  expect tab.attribute("Copper", "aria-pressed") == "true"
+  play_for(tab, 30s)
+  expect Set.of(heard()) == Set.of(tab.texts(css(".order .note-chip")))
+  expect Set.of(heard()) == Set.of(tab.texts(css(".stamp")))
+}
+
+test "the rack hangs up to eight tubes, and leaves at least three" {
+  tab = open_porch()
+  tab.click("Hang G6")
+  tab.click("Hang G4")
+  expect hung(tab) == "C5 D5 E5 G5 A5 C6 G6 G4"
+  expect tab.is_disabled("Hang A4") and tab.is_visible("All 8 hooks are taken.")
+  for name in ["C5", "E5", "G5", "A5", "G6"] { tab.click("Hang {name}") }
+  expect hung(tab) == "D5 C6 G4"
+  expect tab.is_disabled("Hang D5") and tab.is_visible("A chime needs at least 3.")
+}
+
+test "a tube is dragged to a new place" {
+  tab = open_porch()
+  tab.drag(css(".order .note-chip", text: "C5"), css(".order .note-chip", text: "E5"))
+  expect hung(tab) == "D5 E5 C5 G5 A5 C6"
+}
+
+test "a new arrangement starts a new record, and Undo brings the old one back" {
+  tab = open_porch()
+  play_for(tab, 5s)
+  counted = tab.texts(css(".strike-count"))
+  tab.click("Only arrows from D5")
+  tab.click("Hang D5")
+  expect tab.is_visible("0 strikes")
+  tab.click("Gust")
+  wait(15s)
+  expect tab.count(css(".arrow")) > 0
+
+  tab.click("Undo")
+  expect hung(tab) == "C5 D5 E5 G5 A5 C6" and tab.is_disabled("Undo")
+  expect tab.texts(css(".strike-count")) == counted
+}
+
+test "the chime outlasts a reload, and Undo can't erase another tab's change" {
+  tab = open_porch()
+  tab.click("Hang D5")
+  other = open_tab("/")
+  other.click("Hang E5")
+  expect hung(tab) == "C5 G5 A5 C6" and tab.is_disabled("Undo")
+  tab.reload()
+  expect hung(tab) == "C5 G5 A5 C6"
+}
+
+test "the page works when what was saved is damaged, and nothing more can be" {
+  tab = open_blank_tab()
+  tab.store(:local, "chime", `{"scale":"major","metal":"brass","tubes":[]}`)
+  tab.set_storage_full(true)
+  tab.visit("/")
+  tab.click("Hang G4")
+  expect hung(tab) == "C5 D5 E5 G5 A5 C6 G4"
+}
