@@ -74,6 +74,9 @@ body { background: #16131f }
 .panel p { margin: 0 }
 .panel hgroup p, .panel .muted { font-size: 0.8125rem }
 
+.panel > * { flex: none }
+.job { display: flex; flex-direction: column; gap: 0.9rem; margin: 0; padding: 0.3rem 0 0 }
+
 .chips { display: flex; flex-wrap: wrap; align-items: center; gap: 3px; min-height: 1.5rem }
 .latest { justify-content: center }
 

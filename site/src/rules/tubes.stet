@@ -27,7 +27,10 @@ table brightness(metal: Metal) -> F64 {
 }
 
 // Where the cord goes through, in thousandths of the tube's length from its top.
-pub type HangingPoint = Int where 20 <= it <= 500
+pub type HangingPoint = Int where highest_hole <= it <= lowest_hole
+
+pub const highest_hole = 20
+pub const lowest_hole = 500
 
 // The point that stays still while a tube sounds its own note.
 pub const sweet_spot = 224

@@ -4,6 +4,7 @@ import extra/undo
 import ../rules/chime { Chime }
 
 var history = undo.History<Chime>.new()
+var is_sliding = false
 
 live saved =
   storage.slot("chime", Chime(:major_pentatonic, :aluminum), on.outside_change: @history.clear())
@@ -13,14 +14,25 @@ pub live order = @current.order()
 pub live can_undo = @history.can_undo()
 
 pub fn change(alter: fn(edit Chime)) {
+  end_slide()
+  slide(alter)
+  end_slide()
+}
+
+// All the changes that come before `end_slide` are one step to undo.
+pub fn slide(alter: fn(edit Chime)) {
   var next = copy @current
   alter(edit next)
   if next == @current { return }
-  @history.record(@current)
+  if not @is_sliding { @history.record(@current) }
+  @is_sliding = true
   @saved.set(next)
 }
 
+pub fn end_slide() { @is_sliding = false }
+
 pub fn undo_change() {
+  end_slide()
   var earlier = copy @current
   if @history.undo(edit earlier) { @saved.set(earlier) }
 }

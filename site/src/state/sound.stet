@@ -10,7 +10,7 @@ pub type Switch = untouched | on | off | unavailable
 pub var switch = Switch.untouched
 
 // A recent blow to a tube, for the pictures to show. They show it even while the sound is off.
-pub data Ring { key id: Int, note: Note, loudness: F64, seconds: F64 }
+pub data Ring { key id: Int, note: Note, loudness: F64, seconds: F64, is_by_mallet: Bool }
 
 const most_rings = 16
 
@@ -36,7 +36,7 @@ pub fn set_wind(strength: F64) {
 }
 
 // Rings a tube that has been hit at this many millimeters a second.
-pub fn ring(note: Note, speed: F64) {
+pub fn ring(note: Note, speed: F64, is_by_mallet: Bool = false) {
   chime = design.current
   place = chime.place_of(note) else return
   partials = chime.tubes[place].partials(chime.metal)
@@ -47,10 +47,17 @@ pub fn ring(note: Note, speed: F64) {
     note,
     loudness,
     seconds: partials[0].seconds,
+    is_by_mallet,
   })
 
   if @rings.size > most_rings { _ = @rings.remove(0) }
 
   pan = 0.6 * rig.toward_place(place, chime.tubes.size).x
   if @switch == :on { Speaker.play(Tone { partials, loudness, pan }) }
+}
+
+// A mallet's tap says nothing about what the wind favors, so it isn't recorded.
+pub fn tap(note: Note) {
+  wake()
+  ring(note, 250.0, is_by_mallet: true)
 }

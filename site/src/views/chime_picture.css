@@ -20,6 +20,13 @@
   from { opacity: calc(0.5 + var(--loudness) / 2) }
 }
 
+.mallet { opacity: 0; animation: rebound 0.5s ease-out }
+
+@keyframes rebound {
+  from, 50% { opacity: 1 }
+  to { rotate: 30deg }
+}
+
 .floating-note {
   --away: 1;
   fill: oklch(0.88 0.12 var(--hue));

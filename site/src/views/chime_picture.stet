@@ -123,6 +123,17 @@ view Ringing(tube: HungTube, is_on_left: Bool) {
       style.--loudness={ring.loudness}
       style.animation-duration="{ring.seconds}s"
     />
+    if ring.is_by_mallet {
+      <g class="mallet" style.transform-origin="150px {striker_drop}px">
+        <path
+          d="M30 {striker_drop - 70.0}l120 70"
+          stroke="#cf955c"
+          stroke-width="6"
+          stroke-linecap="round"
+        />
+        <circle cx="30" cy={striker_drop - 70.0} r="15" fill="#fff3dc"/>
+      </g>
+    }
     <text
       class="floating-note"
       class.leftward={is_on_left}

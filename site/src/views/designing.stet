@@ -1,9 +1,18 @@
 // The panel in which the chime is designed.
 import icons { Icon }
+import widgets/tabs
 import ../state/design
+import ./bench { Bench }
 import ./workshop { Workshop }
 
+table Job | label: Str {
+  hang    | "Hang tubes"
+  cut     | "Cut and drill"
+}
+
 pub view Designing() {
+  var job = Job.hang
+
   <section class="panel designing">
     <div class="row">
       <h2>"Your chime"</h2>
@@ -15,6 +24,20 @@ pub view Designing() {
         <Icon name={icons.undo_2}/>"Undo"
       </button>
     </div>
-    <Workshop/>
+    <tabs.Tabs
+      id="jobs"
+      aria-label="Ways to design"
+      items={Job.all}
+      selected={@job}
+      on.select={@job = value}
+    >
+      view label(item) { {item.label} }
+    </tabs.Tabs>
+    <tabs.Panel id="jobs" class="job">
+      match @job {
+        :hang => <Workshop/>
+        :cut => <Bench/>
+      }
+    </tabs.Panel>
   </section>
 }
