@@ -88,9 +88,8 @@ pub fn Tune.completed(self, hung: [Note]) -> List<Note>? {
   order
 }
 
-pub table Song   | title: Str       | text: Str {
-  amazing_grace  | "Amazing Grace"  | "G4 C5 E C5 E D C5 A4 G4 G4 C5 E C5 E D G5"
-  westminster    | "Westminster"    | "E C D G4 G4 D E C E D C G4 G4 D E C"
-  auld_lang_syne | "Auld Lang Syne" | "G4 C C C E D C D E C C E G5 A"
-  susanna        | "Oh! Susanna"    | "C D E G G A G E C D E E D C D"
+pub table Song  | title: Str      | text: Str {
+  amazing_grace | "Amazing Grace" | "G4 C5 E C5 E D C5 A4 G4 G4 C5 E C5 E D G5"
+  westminster   | "Westminster"   | "E C D G4 G4 D E C E D C G4 G4 D E C"
+  susanna       | "Oh! Susanna"   | "C D E G G A G E C D E E D C D"
 }

@@ -28,10 +28,7 @@ var seconds_to_skip = 0.0
 pub live is_skipping = @seconds_to_skip > 0.0
 live designed = Rig(design.current)
 
-pub fn set_breeze(chosen: Breeze) {
-  @breeze = chosen
-  @air.breeze = chosen
-}
+pub fn set_breeze(chosen: Breeze) { @breeze = chosen }
 
 pub fn fan(push: Vector) { @air.fan(push) }
 
@@ -48,6 +45,9 @@ pub fn skip_ahead() {
 
 fn advance(seconds: F64) {
   if @swinging.rig != @designed { @swinging.refit(@designed) }
+
+  // The breeze drops while the mallet plays, so that its melody can be heard.
+  @air.breeze = if sound.play.running and not @is_skipping { :still } else { @breeze }
   @elapsed += seconds
   for strike in @swinging.run(edit @air, until: @elapsed) {
     recording.add(strike.note)

@@ -61,3 +61,16 @@ pub fn tap(note: Note) {
   wake()
   ring(note, 250.0, is_by_mallet: true)
 }
+
+// What the mallet is playing, or played last.
+pub var melody: List<Note> = []
+
+pub action play(tune: List<Note>) {
+  restart if running
+
+  @melody = tune
+  for note in tune {
+    tap(note)
+    await sleep(450ms)
+  }
+}

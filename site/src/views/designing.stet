@@ -3,11 +3,13 @@ import icons { Icon }
 import widgets/tabs
 import ../state/design
 import ./bench { Bench }
+import ./tune_panel { TunePanel }
 import ./workshop { Workshop }
 
 table Job | label: Str {
   hang    | "Hang tubes"
   cut     | "Cut and drill"
+  favor   | "Favor a tune"
 }
 
 pub view Designing() {
@@ -37,6 +39,7 @@ pub view Designing() {
       match @job {
         :hang => <Workshop/>
         :cut => <Bench/>
+        :favor => <TunePanel/>
       }
     </tabs.Panel>
   </section>

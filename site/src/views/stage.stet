@@ -74,7 +74,14 @@ view Fireflies() {
 
 view WindControls() {
   <div class="wind">
-    <p>"Sweep across the porch to fan a gust."</p>
+    if sound.play.running {
+      <p>
+        "The breeze waits for the mallet. "
+        <button class="link" on.click={sound.play.stop()}>"Stop playing"</button>
+      </p>
+    } else {
+      <p>"Sweep across the porch to fan a gust."</p>
+    }
     <div class="row">
       <div class="segmented" role="group" aria-label="Breeze">
         for breeze in Breeze.all {

@@ -1,0 +1,18 @@
+import icons { Icon }
+import ../rules/notes { Note }
+import ../state/sound
+
+// Plays some notes with the mallet, or stops them. `name` is what a screen reader calls them.
+pub view PlayButton(melody: [Note], name: Str) {
+  live is_playing = sound.play.running and sound.melody == melody
+  live verb = if @is_playing { "Stop" } else { "Play" }
+
+  <button
+    class="small end"
+    aria-label="{@verb} {name}"
+    on.click={if @is_playing { sound.play.stop() } else { sound.play(melody) }}
+  >
+    <Icon name={if @is_playing { icons.square } else { icons.play }}/>
+    {@verb}
+  </button>
+}

@@ -1,0 +1,133 @@
+// Where a tune is typed, and a hanging order is suggested for it.
+import storage
+import ../rules/arranging { Step }
+import ../rules/chime { max_tubes }
+import ../rules/notes { Note }
+import ../rules/tune { Song, Tune }
+import ../state/design
+import ../state/recording
+import ./note_colors { Chip }
+import ./play_button { PlayButton }
+
+live typed = storage.slot<Text>("tune", "")
+
+pub view TunePanel() {
+  live parsed = Tune.read(@typed.value, design.order)
+  live steps = arranging.steps(@parsed.notes)
+
+  <TuneField/>
+  if not @parsed.skipped.is_empty() {
+    <p class="warning skipped">
+      "Skipped “{@parsed.skipped.join(" ")}”. A note is a letter from A to G."
+    </p>
+  }
+  if not @parsed.notes.is_empty() {
+    <LinkedNotes melody={@parsed.notes}/>
+    <MissingTubes parsed={@parsed}/>
+  }
+  if @steps.is_empty() {
+    <p class="muted">
+      "The striker tends to go from a tube to its neighbor. Give it two or more different notes, and get the hanging order that suits them best."
+    </p>
+  } else {
+    <Advice melody={@parsed.notes} step_count={@steps.size}/>
+    <WindShare steps={@steps}/>
+  }
+}
+
+view TuneField() {
+  <label>
+    "Your tune"
+    <textarea
+      aria-label="Your tune"
+      rows="2"
+      maxlength="400"
+      spellcheck="false"
+      autocapitalize="off"
+      placeholder="C E A G E C"
+      value={@typed.value}
+      on.input={@typed.set(value)}
+    ></textarea>
+    <small>"Type letters, such as E, F# or Bb, or add an octave: C6."</small>
+  </label>
+  <div class="songs">
+    "Or try"
+    for song in Song.all {
+      <button class="link" on.click={@typed.set(song.text)}>{song.title}</button>
+    }
+  </div>
+}
+
+// The tune as it was read, with a link between each two notes that hang side by side.
+view LinkedNotes(melody: [Note]) {
+  <div class="chips linked">
+    for at, note in melody key at {
+      <span
+        class.missing={not design.current.has(note)}
+        class.joined={at > 0 and arranging.are_neighbors(design.order, melody[at - 1], note)}
+        class.repeated={at > 0 and melody[at - 1] == note}
+      >
+        <Chip note={note}/>
+      </span>
+    }
+  </div>
+}
+
+view MissingTubes(parsed: Tune) {
+  missing = parsed.missing_from(design.order)
+
+  if missing.is_empty() { return }
+  <div class="row lacking">
+    <p class="warning">"No tube sounds {missing.map(notes.name).join(" or ")}."</p>
+    if parsed.completed(design.order) is some(order) {
+      <button class="small end" on.click={design.change(it => it.rehang(order))}>
+        "Hang what's missing"
+      </button>
+    } else {
+      <p>"This tune needs more than the chime's {max_tubes} hooks."</p>
+    }
+  </div>
+}
+
+view Advice(melody: [Note], step_count: Int) {
+  live suggested = arranging.suggest(design.order, melody)
+
+  <div class="row">
+    <p class="score" role="status">
+      <strong>"{arranging.side_by_side(design.order, melody)} of {step_count}"</strong>
+      " steps side by side"
+    </p>
+    <PlayButton melody={melody} name="your tune"/>
+  </div>
+  if @suggested is some(order) {
+    <div class="suggestion">
+      <p>
+        "This order would make it "
+        <strong>"{arranging.side_by_side(order, melody)} of {step_count}"</strong>
+      </p>
+      <div class="chips">
+        for note in order { <Chip note={note}/> }
+      </div>
+      <button class="primary" on.click={design.change(it => it.rehang(order))}>
+        "Hang them this way"
+      </button>
+    </div>
+  } else {
+    <p class="success">"No other order of these tubes does better."</p>
+  }
+}
+
+// Shows whether the wind really does favor the tune, so that two orders can be compared.
+view WindShare(steps: [Step]) {
+  total = recording.arrows.sum(arrow => arrow.count)
+
+  if total == 0 { return }
+
+  in_tune = recording.arrows
+    .filter(arrow => steps.has(Step { from: arrow.from, to: arrow.to }))
+    .sum(arrow => arrow.count)
+
+  <p class="muted share">
+    "As they hang now, {(100.0 * F64(in_tune) / F64(total)).to_fixed(0)}% of the wind's steps have been steps of this tune ({in_tune.with_commas()} of {total.with_commas()})."
+  </p>
+}

@@ -1,0 +1,92 @@
+import test_tabs { BrowserTab, css, wait }
+import ../audio/speaker { Speaker }
+import ../helpers { SilentSpeaker, heard, hung, open_porch, play_for }
+
+with test_tabs, Speaker = SilentSpeaker {}
+
+fn open_with_tune(text: Str) -> BrowserTab {
+  tab = open_porch()
+  tab.click("Favor a tune")
+  tab.type("Your tune", text)
+  tab
+}
+
+// Only the steps to and from G are side by side at first. Moving D from between C and E, and
+// swapping A and G, joins all but the last step, since E can't have three neighbors.
+test "a suggestion gives what it promised when it's taken, and can be undone" {
+  tab = open_with_tune("C E E A G A E C E G")
+  expect tab.texts(css(".score")) == ["3 of 8 steps side by side"]
+  expect tab.texts(css(".joined")) == ["G5", "A5", "G5"]
+  expect tab.is_visible("This order would make it 7 of 8")
+  promised = tab.texts(css(".suggestion .note-chip")).join(" ")
+
+  tab.click("Hang them this way")
+  expect hung(tab) == promised and tab.count(css(".joined")) == 7
+  expect tab.texts(css(".score")) == ["7 of 8 steps side by side"]
+  expect tab.is_visible("No other order of these tubes does better.")
+  tab.click("Undo")
+  expect tab.texts(css(".score")) == ["3 of 8 steps side by side"]
+}
+
+test "a song's missing tubes are named, and hung in one press" {
+  tab = open_with_tune("")
+  tab.click("Amazing Grace")
+  expect tab.is_visible("No tube sounds G4 or A4.") and tab.count(css(".missing")) == 4
+  tab.click("Hang what's missing")
+  expect hung(tab) == "C5 D5 E5 G5 A5 C6 G4 A4" and tab.count(css(".lacking")) == 0
+}
+
+test "a typo, a single note and a tune of too many notes are each explained" {
+  tab = open_with_tune("C la C")
+  expect tab.is_visible("Skipped “la”. A note is a letter from A to G.")
+  expect tab.count(css(".score")) == 0 and tab.has_text(css(".job"), "two or more different notes")
+  tab.type("Your tune", "C D E F G A B C6 D6")
+  expect tab.is_visible("This tune needs more than the chime's 8 hooks.")
+}
+
+test "the wind's share counts the tune's steps in their own direction" {
+  tab = open_with_tune("C D E")
+  play_for(tab, 15s)
+  played = heard().join(" ")
+  in_tune = played.split_text("C5 D5").list().size + played.split_text("D5 E5").list().size - 2
+  total = heard().size - 1
+  expect tab.has_text(css(".share"), "({in_tune} of {total})")
+  expect tab.has_text(css(".share"), " {(200 * in_tune + total) / (2 * total)}% ")
+}
+
+test "the mallet plays the tune's hung notes in turn, until it's stopped" {
+  tab = open_with_tune("E F D C")
+  tab.click("Play your tune")
+  wait(3s)
+  expect heard() == ["E5", "D5", "C5"] and tab.is_visible("0 strikes")
+  tab.click("Play your tune")
+  tab.click("Stop your tune")
+  wait(3s)
+  expect heard() == ["E5", "D5", "C5", "E5"]
+}
+
+test "the breeze waits for the mallet to finish" {
+  tab = open_with_tune("CDEGA CDEGA CDEGA")
+  tab.click("Play your tune")
+  tab.click("Brisk")
+  wait(6s)
+  expect tab.is_visible("0 strikes")
+  wait(6s)
+  expect not tab.is_visible("0 strikes")
+}
+
+test "the mallet can still be stopped after its tune has been erased" {
+  tab = open_with_tune("E D C")
+  tab.click("Play your tune")
+  tab.type("Your tune", "")
+  tab.click("Stop playing")
+  wait(3s)
+  expect heard() == ["E5"]
+}
+
+test "the tune is still there after a reload" {
+  tab = open_with_tune("C E")
+  tab.reload()
+  tab.click("Favor a tune")
+  expect tab.value("Your tune") == "C E"
+}
