@@ -78,7 +78,6 @@ body { background: #16131f }
 .job { display: flex; flex-direction: column; gap: 0.9rem; margin: 0; padding: 0.3rem 0 0 }
 
 .chips { display: flex; flex-wrap: wrap; align-items: center; gap: 3px; min-height: 1.5rem }
-.latest { justify-content: center }
 
 .note-chip {
   min-width: 1.9rem;

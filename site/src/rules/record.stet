@@ -4,8 +4,17 @@ import ./notes { Note }
 // `to` came straight after `from`, `count` times.
 pub data Arrow { from: Note, to: Note, count: Int }
 
+// A run of notes that the wind has played `count` times.
+pub data Phrase { key melody: List<Note>, count: Int }
+
+const phrase_length = 4
+
 // The counts are kept as the strikes come, since a record can grow for hours.
-pub type Record { pub readonly strikes: List<Note>, counts: Map<(Note, Note), Int> }
+pub type Record {
+  pub readonly strikes: List<Note>,
+  counts: Map<(Note, Note), Int>,
+  phrases: Map<List<Note>, Int>,
+}
   claim every from: Note {
     every to: Note {
       (@counts.get((from, to)) else 0) == times_followed(@strikes, from, to)
@@ -24,7 +33,7 @@ spec fn times_followed(strikes: [Note], from: Note, to: Note) -> Int {
 pub fn Record.new() -> Record {
   claim result.strikes.is_empty()
 
-  Record { strikes: [], counts: Map() }
+  Record { strikes: [], counts: Map(), phrases: Map() }
 }
 
 pub fn Record.add(edit self, note: Note) {
@@ -32,6 +41,9 @@ pub fn Record.add(edit self, note: Note) {
 
   if @strikes.last() is some(previous) { @counts.get_or_insert((previous, note), 0) += 1 }
   @strikes.push(note)
+  if @strikes.size >= phrase_length {
+    @phrases.get_or_insert(@strikes[@strikes.size - phrase_length..], 0) += 1
+  }
 }
 
 // One arrow for each pair of notes that has sounded in turn, with the most frequent first.
@@ -54,5 +66,17 @@ pub fn Record.arrows(self) -> List<Arrow> {
   var found = List<Arrow>()
   for (from, to), count in @counts { found.push(Arrow { from, to, count }) }
   found.sort_by(arrow => -arrow.count)
+  found
+}
+
+// The three phrases that have come back most often. Of two that tie, the earlier wins.
+pub fn Record.favorites(self) -> List<Phrase> {
+  var found = List<Phrase>()
+  for melody, count in @phrases {
+    if count > 1 { found.push(Phrase { melody, count }) }
+  }
+
+  found.sort_by(phrase => -phrase.count)
+  found.truncate(min(found.size, 3))
   found
 }

@@ -18,3 +18,11 @@ test "arrows have a direction, a tube can follow itself, and the most frequent c
     Arrow { from: 76, to: 72, count: 1 },
   ]
 }
+
+test "a favorite is four notes that have come more than once" {
+  expect record_of([72, 74, 76, 79, 72, 74, 76]).favorites().is_empty()
+  expect record_of([72, 74, 76, 79, 72, 74, 76, 79, 81, 81, 81, 81, 81, 81]).favorites() == [
+    Phrase { melody: [81, 81, 81, 81], count: 3 },
+    Phrase { melody: [72, 74, 76, 79], count: 2 },
+  ]
+}

@@ -1,5 +1,7 @@
 // The panel that shows what the wind has played.
 import icons { Icon }
+import ./play_button { PlayButton }
+import ../rules/notes
 import ../state/porch
 import ../state/recording
 import ./arrow_map { ArrowMap }
@@ -31,6 +33,7 @@ pub view Listening() {
         "Clear"
       </button>
     </div>
+    <Favorites/>
   </section>
 }
 
@@ -42,5 +45,29 @@ view LatestStrikes() {
       <span class="muted">"Nothing has struck yet. Fan a gust."</span>
     }
     for at in max(@count - latest_shown, 0)..@count { <Chip note={recording.current.strikes[at]}/> }
+  </div>
+}
+
+view Favorites() {
+  live phrases = recording.current.favorites()
+
+  <div class="favorites">
+    <h2>"The melodies it favors"</h2>
+    if @phrases.is_empty() {
+      <p class="muted">
+        "Any four notes that the wind plays twice will show here. Keep fanning, or skip ahead."
+      </p>
+    }
+    <ol>
+      for phrase in @phrases {
+        <li class="row">
+          <span class="chips">
+            for at, note in phrase.melody key at { <Chip note={note}/> }
+          </span>
+          <span class="muted">"{phrase.count.with_commas()} times"</span>
+          <PlayButton melody={phrase.melody} name={notes.names(phrase.melody)}/>
+        </li>
+      }
+    </ol>
   </div>
 }

@@ -70,3 +70,20 @@ test "skipping ahead records five minutes in silence, even from still air, and C
   expect tab.is_visible("0 strikes") and tab.count(css(".arrow")) == 0
   expect tab.is_visible("Nothing has struck yet. Fan a gust.") and tab.is_disabled("Clear")
 }
+
+test "the favorite melodies are those that the speaker played most, and can be played back" {
+  tab = open_porch()
+  play_for(tab, 40s)
+  played = heard()
+  runs = List.filled_by(played.size - 3, at => played[at..at + 4].join(" "))
+  shown = tab.texts(css(".favorites .note-chip"))
+  melodies = [0, 4, 8].map(at => shown[at..at + 4].join(" "))
+  counts = melodies.map(melody => runs.count(other => other == melody))
+  expect tab.texts(css(".favorites .muted")) == counts.map(count => "{count} times")
+  expect runs.all(run => melodies.has(run) or runs.count(other => other == run) <= counts[2])
+  expect counts[0] >= counts[1] >= counts[2]
+
+  tab.click("Play {melodies[1]}")
+  wait(3s)
+  expect heard()[played.size..].join(" ") == melodies[1]
+}

@@ -41,7 +41,7 @@ pub view Stage() {
       viewBox="-150 {top} 300 {height}"
       role="img"
       aria-label="The wind chime"
-      on.click={sound.wake()}
+      on.pointerup={sound.wake()}
       on.pointermove={sweep(event)}
     >
       <Fireflies/>
