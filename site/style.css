@@ -68,7 +68,7 @@ body { background: #16131f }
   border-radius: 16px;
 }
 
-.panel h2 { margin: 0; font: 500 1.35rem var(--font-heading); color: #ffe6bd }
+.panel h2 { flex: auto; margin: 0; font: 500 1.35rem var(--font-heading); color: #ffe6bd }
 .panel h3 { margin: 0 0 0.35rem; font-size: 0.875rem; font-weight: 600 }
 .panel h3 small { margin-inline-start: 0.25rem; font-size: 0.8125rem; font-weight: 400; color: var(--muted-foreground) }
 .panel p { margin: 0 }

@@ -30,6 +30,14 @@ pub fn heard() -> List<Text> {
   })
 }
 
+// How often each note followed each other one, going by what the speaker played.
+pub fn heard_pairs() -> Map<(Text, Text), Int> {
+  played = heard()
+  var pairs = Map<(Text, Text), Int>()
+  for at in 1..played.size { pairs.get_or_insert((played[at - 1], played[at]), 0) += 1 }
+  pairs
+}
+
 pub data SilentSpeaker {}
 
 pub SilentSpeaker is Speaker {

@@ -3,6 +3,7 @@ import icons { Icon }
 import widgets/tabs
 import ../state/design
 import ./bench { Bench }
+import ./tables { CutList }
 import ./tune_panel { TunePanel }
 import ./workshop { Workshop }
 
@@ -18,11 +19,8 @@ pub view Designing() {
   <section class="panel designing">
     <div class="row">
       <h2>"Your chime"</h2>
-      <button
-        class="small ghost end"
-        disabled={not design.can_undo}
-        on.click={design.undo_change()}
-      >
+      <CutList/>
+      <button class="small ghost" disabled={not design.can_undo} on.click={design.undo_change()}>
         <Icon name={icons.undo_2}/>"Undo"
       </button>
     </div>

@@ -1,5 +1,6 @@
 // The panel that shows what the wind has played.
 import icons { Icon }
+import ./tables { AllCounts }
 import ./play_button { PlayButton }
 import ../rules/notes
 import ../state/porch
@@ -11,10 +12,10 @@ const latest_shown = 9
 
 pub view Listening() {
   <section class="panel listening">
-    <hgroup>
-      <h2>"Which note follows which"</h2>
-      <p>"Seen from above. Pick a tube for its arrows alone."</p>
-    </hgroup>
+    <div>
+      <div class="row"><h2>"Which follows which"</h2><AllCounts/></div>
+      <p class="muted">"Seen from above. Pick a tube for its arrows alone."</p>
+    </div>
     <ArrowMap/>
     <LatestStrikes/>
     <div class="row">

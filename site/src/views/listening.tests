@@ -1,17 +1,9 @@
 import test_tabs { BrowserTab, css, wait }
 import ../audio/speaker { Speaker }
-import ../helpers { SilentSpeaker, heard, open_porch, play_for }
+import ../helpers { SilentSpeaker, heard, heard_pairs, open_porch, play_for }
 import ../rules/vector { Vector }
 
 with test_tabs, Speaker = SilentSpeaker {}
-
-// How often each note followed each other one, going by what the speaker played.
-fn heard_pairs() -> Map<(Text, Text), Int> {
-  played = heard()
-  var pairs = Map<(Text, Text), Int>()
-  for at in 1..played.size { pairs.get_or_insert((played[at - 1], played[at]), 0) += 1 }
-  pairs
-}
 
 // The first two numbers in an attribute.
 fn point_in(tab: BrowserTab, selector: Str, attribute: Str) -> Vector {
