@@ -90,3 +90,19 @@ body { background: #16131f }
   color: #1b1626;
   background: oklch(0.8 0.13 var(--hue));
 }
+
+/* On a tablet the panels go under the stage, and on a phone they go one above the other. */
+@media (width < 66rem) {
+  .porch { height: auto }
+  .porch > main { grid-template: clamp(20rem, 76svh, 44rem) auto / repeat(2, minmax(0, 1fr)) }
+  .stage { grid-area: 1 / 1 / 2 / -1 }
+  .panel { grid-area: auto; max-height: none; background: #1d1a35 }
+  .beam p { display: none }
+}
+
+@media (width < 46rem) {
+  .porch > main { grid-template-columns: minmax(0, 1fr); padding-bottom: 0.5rem }
+  .panel { margin: 0.5rem 0.5rem 0 }
+  .beam { gap: 0.5rem }
+  .beam h1 { font-size: clamp(1.05rem, 5.5vw, 1.6rem) }
+}
