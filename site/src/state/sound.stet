@@ -16,6 +16,13 @@ const most_rings = 16
 
 pub var rings: List<Ring> = []
 
+// A tube that moves is drawn afresh, and would otherwise show its old blows again.
+task forget_rings {
+  restart on design.order
+
+  @rings.clear()
+}
+
 fn turn_on() {
   @switch = if Speaker.turn_on() { :on } else { :unavailable }
 }

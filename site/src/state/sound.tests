@@ -37,3 +37,13 @@ test "a browser that has no sound says so" {
   tab.click("Turn sound on")
   expect tab.is_disabled("No sound here")
 }
+
+test "a tube that's hung again doesn't light up for an old blow" {
+  tab = open_porch()
+  tab.click("Gust")
+  wait(15s)
+  expect tab.count(css(".glow")) > 0
+  tab.click("Hang C5")
+  tab.click("Undo")
+  expect tab.count(css(".glow")) == 0
+}

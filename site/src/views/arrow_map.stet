@@ -27,7 +27,7 @@ pub view ArrowMap() {
     for rank, arrow in reverse @shown key (arrow.from, arrow.to) {
       <ArrowPicture
         arrow={arrow}
-        weight={F64(arrow.count) / F64(max(@most, 4))}
+        weight={F64(arrow.count) / F64(max(@most, 2))}
         has_number={rank < 2 * design.order.size}
       />
     }
@@ -60,7 +60,7 @@ view ArrowPicture(arrow: Arrow, weight: F64, has_number: Bool) {
     role="img"
     aria-label="{notes.name(arrow.from)} to {notes.name(arrow.to)}: {arrow.count}"
   >
-    <g opacity={0.25 + 0.75 * weight}>
+    <g opacity={0.22 + 0.78 * weight * weight}>
       <path d={shape.shaft} stroke-width={width}/>
       <polygon points={shape.head}/>
     </g>

@@ -60,6 +60,7 @@ pub view Backdrop() {
       }
     </g>
     <g fill="#1d1520">
+      <rect y="778" width={width} height="122" opacity="0.65"/>
       <rect y="778" width={width} height="20"/>
       <rect y="776" width={width} height="3" fill="#b9795f"/>
       for post in 0..50 { <rect x={17 + post * 48} y="790" width="14" height="110"/> }

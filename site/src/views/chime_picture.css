@@ -17,10 +17,10 @@
 }
 
 @keyframes glow {
-  from { opacity: calc(0.5 + var(--loudness) / 2) }
+  from { opacity: calc(0.5 + var(--loudness) / 4) }
 }
 
-.mallet { opacity: 0; animation: rebound 0.5s ease-out }
+.mallet { transform-origin: 150px 0; opacity: 0; animation: rebound 0.5s ease-out }
 
 @keyframes rebound {
   from, 50% { opacity: 1 }

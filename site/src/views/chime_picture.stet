@@ -44,6 +44,7 @@ pub view ChimePicture() {
     }
   }
   <Canopy radius={porch.swinging.rig.radius * spread + 20.0}/>
+  for ring in sound.rings { <Blow ring={ring}/> }
 }
 
 view Paints() {
@@ -97,7 +98,7 @@ view HangingTube(tube: HungTube, offset: Vector) {
       rx={half_width}
       ry="3"
     />
-    <Ringing tube={tube} is_on_left={@hook.x < 0.0}/>
+    <Glow tube={tube}/>
     <ellipse cy={tube.top + 3.0} rx={half_width - 1.5} ry="2.5" fill="#221a26"/>
     <path
       class="cord"
@@ -110,8 +111,8 @@ view HangingTube(tube: HungTube, offset: Vector) {
   </g>
 }
 
-// A tube glows for as long as it rings, and each blow sends its name floating off.
-view Ringing(tube: HungTube, is_on_left: Bool) {
+// A tube glows for as long as it rings.
+view Glow(tube: HungTube) {
   for ring in sound.rings.filter(ring => ring.note == tube.note) {
     <rect
       class="glow"
@@ -123,25 +124,26 @@ view Ringing(tube: HungTube, is_on_left: Bool) {
       style.--loudness={ring.loudness}
       style.animation-duration="{ring.seconds}s"
     />
+  }
+}
+
+// Each blow sends its note's name floating off, in front of all the tubes.
+view Blow(ring: sound.Ring) {
+  live tube = porch.swinging.rig.tubes.first_where(it => it.note == ring.note)
+
+  hook = project(@tube?.hook else return)
+
+  <g style.--hue={hue(ring.note)} transform="translate({hook.x} {hook.y + striker_drop})">
     if ring.is_by_mallet {
-      <g class="mallet" style.transform-origin="150px {striker_drop}px">
-        <path
-          d="M30 {striker_drop - 70.0}l120 70"
-          stroke="#cf955c"
-          stroke-width="6"
-          stroke-linecap="round"
-        />
-        <circle cx="30" cy={striker_drop - 70.0} r="15" fill="#fff3dc"/>
+      <g class="mallet">
+        <path d="M30-70 150 0" stroke="#cf955c" stroke-width="6" stroke-linecap="round"/>
+        <circle cx="30" cy="-70" r="15" fill="#fff3dc"/>
       </g>
     }
-    <text
-      class="floating-note"
-      class.leftward={is_on_left}
-      y={striker_drop + F64(ring.id % 4) * 30.0}
-    >
+    <text class="floating-note" class.leftward={hook.x < 0.0} y={ring.id % 4 * -30}>
       {notes.name(ring.note)}
     </text>
-  }
+  </g>
 }
 
 view StrikerAndSail() {
