@@ -106,7 +106,7 @@ pub fn Motion.run(edit self, edit wind: Wind, until: F64) -> List<Strike> {
   strikes
 }
 
-// The wind pushes only on the sail's face, and the sail twirls one way and then the other as its
+// The wind pushes mostly on the sail's face, and the sail twirls one way and then the other as its
 // cord winds up. That sends the striker round in loops, which is why neighbors tend to sound in
 // turn.
 fn Motion.swing_sail_and_striker(edit self, wind: Wind) {
@@ -115,10 +115,13 @@ fn Motion.swing_sail_and_striker(edit self, wind: Wind) {
   @twist += 2.1 * winding * min(air.length() * 4.0, 1.0) * step_seconds
   face = heading(@twist)
 
+  // A gust is rough enough to catch the sail even edge on, so a sweep always gets an answer.
+  caught = face * air.dot(face) + wind.gust * 0.6
+
   sail_pull = pull_back(@sail.offset - @striker_offset(), sail_drop - striker_drop, reach: 160.0)
   cord_pull = pull_back(@striker_offset(), striker_drop, reach: @rig.radius * 0.6)
   share = sail_grams / striker_grams
-  @sail.accelerate(sail_pull + face * (air.dot(face) * push_on_sail), sail_drag)
+  @sail.accelerate(sail_pull + caught * push_on_sail, sail_drag)
   @swings[0].accelerate(cord_pull * (1.0 + share) - sail_pull * share, striker_drag)
 }
 

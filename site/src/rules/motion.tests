@@ -82,3 +82,9 @@ test "altering a chime in mid swing doesn't sound its resting contacts again" {
 
   expect strikes == listen(pentatonic(), :brisk, 20.0)
 }
+
+test "a moderate gust strikes within a second and a half, whichever way the sail is facing" {
+  var motion = Motion(Rig(Chime(:major_pentatonic, each(Metal.all)))), air = Wind { breeze: :still }
+  air.fan(heading(F64(each(0..12)) / 2.0) * 1.5)
+  expect not motion.run(edit air, 1.5).is_empty()
+}

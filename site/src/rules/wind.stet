@@ -11,9 +11,20 @@ pub table Breeze | label: Str | strength: F64 {
 const strongest_gust = 3.0
 const gust_seconds = 1.1
 
-pub data Wind { breeze: Breeze, gust: Vector = Vector {}, seconds: F64 = 0.0 }
+// `sweep` is the way that the latest pushes have gone, which smooths out a shaky hand.
+pub data Wind {
+  breeze: Breeze,
+  sweep: Vector = Vector {},
+  gust: Vector = Vector {},
+  seconds: F64 = 0.0,
+}
 
-pub fn Wind.fan(edit self, push: Vector) { @gust = (@gust + push).at_most(strongest_gust) }
+// Every push strengthens the gust and turns it, so fanning to and fro doesn't cancel itself out.
+pub fn Wind.fan(edit self, push: Vector) {
+  strength = min(@gust.length() + push.length(), strongest_gust)
+  @sweep = (@sweep + push).at_most(0.3)
+  @gust = @sweep.direction() * strength
+}
 
 pub fn Wind.advance(edit self, seconds: F64) {
   @seconds += seconds

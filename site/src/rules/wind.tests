@@ -12,3 +12,10 @@ test "frantic fanning makes no more than the strongest gust" {
   for _ in 0..100 { wind.fan(Vector { y: 50.0 }) }
   expect wind.blowing() == Vector { y: 3.0 }
 }
+
+test "fanning back the other way turns the gust round, and builds it up" {
+  var wind = Wind { breeze: :still }
+  wind.fan(Vector { x: 1.0 })
+  for _ in 0..8 { wind.fan(Vector { x: -0.125 }) }
+  expect wind.blowing() == Vector { x: -2.0 }
+}

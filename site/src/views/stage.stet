@@ -13,7 +13,7 @@ const top = -140.0
 const height = 1140.0
 
 // Sweeping this far across the picture makes a gust of strength 1.
-const sweep_per_gust = 220.0
+const sweep_per_gust = 320.0
 const most_wisps = 40
 
 // A stretch of the pointer's path, which fades as soon as it's drawn.
