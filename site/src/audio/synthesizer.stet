@@ -38,9 +38,7 @@ pub Synthesizer is Speaker {
   }
 
   fn set_wind(self, strength: F64) {
-    ready = synthesizer.mixer else return
-    ready.glide(ready.wind_volume.gain, 0.03 * strength)
-    ready.glide(ready.wind_filter.frequency, 220.0 + 200.0 * strength)
+    if synthesizer.mixer is some(ready) { ready.set_wind(strength) }
   }
 }
 
@@ -89,6 +87,16 @@ fn noise() -> AudioBuffer {
 // A sudden change would click.
 fn Mixer.glide(self, setting: AudioParam, target: F64) {
   setting.set_target_at_time(target, @context.current_time, 0.06)
+}
+
+// The hiss fades unless it's set again soon, or it would drone on in a hidden tab, which has no
+// frames.
+fn Mixer.set_wind(self, strength: F64) {
+  now = @context.current_time
+  @wind_volume.gain.cancel_scheduled_values(now)
+  @glide(@wind_volume.gain, 0.03 * strength)
+  @glide(@wind_filter.frequency, 220.0 + 200.0 * strength)
+  @wind_volume.gain.set_target_at_time(0, now + 0.5, 0.2)
 }
 
 fn Mixer.play(edit self, tone: Tone) {
