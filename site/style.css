@@ -30,7 +30,12 @@ body { background: #16131f }
 .porch { display: grid; grid-template: auto minmax(0, 1fr) / minmax(0, 1fr); height: 100dvh }
 
 /* The stage fills the window, and a panel floats over each side of it. */
-.porch > main { display: grid; grid-template: minmax(0, 1fr) / var(--side) 1fr var(--side); --side: clamp(23rem, 31vw, 30rem) }
+.porch > main {
+  display: grid;
+  grid-template: minmax(0, 1fr) / var(--side) 1fr var(--side);
+  --side: clamp(23rem, 31vw, 30rem);
+}
+
 .stage { grid-area: 1 / 1 / 2 / 4 }
 .designing { grid-area: 1 / 1 }
 .listening { grid-area: 1 / 3 }
@@ -70,7 +75,14 @@ body { background: #16131f }
 
 .panel h2 { flex: auto; margin: 0; font: 500 1.35rem var(--font-heading); color: #ffe6bd }
 .panel h3 { margin: 0 0 0.35rem; font-size: 0.875rem; font-weight: 600 }
-.panel h3 small { margin-inline-start: 0.25rem; font-size: 0.8125rem; font-weight: 400; color: var(--muted-foreground) }
+
+.panel h3 small {
+  margin-inline-start: 0.25rem;
+  font-size: 0.8125rem;
+  font-weight: 400;
+  color: var(--muted-foreground);
+}
+
 .panel p { margin: 0 }
 .panel hgroup p, .panel .muted { font-size: 0.8125rem }
 

@@ -88,3 +88,19 @@ test "a moderate gust strikes within a second and a half, whichever way the sail
   air.fan(heading(F64(each(0..12)) / 2.0) * 1.5)
   expect not motion.run(edit air, 1.5).is_empty()
 }
+
+test "a tube that's shoved into the striker at every step sounds once, until it has come away" {
+  rig = pentatonic()
+  inward = rig.tubes[5].hook.direction() * -1.0
+  var motion = Motion(rig), air = Wind { breeze: :still }, counts = List<Int>()
+
+  // The tube meets the striker 16 mm in.
+  for depth in [16.0, 16.0, 15.0, 16.0, 10.0, 16.0, 16.0] {
+    motion.swings[0] = Swing {}
+    motion.swings[6] = Swing { offset: inward * depth, velocity: inward * 100.0 }
+    next_step = air.seconds + step_seconds / 2.0
+    counts.push(motion.run(edit air, next_step).size)
+  }
+
+  expect counts == [1, 0, 0, 0, 0, 1, 0]
+}

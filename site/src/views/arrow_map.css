@@ -5,7 +5,14 @@ text { text-anchor: middle; dominant-baseline: central; font-size: 13px; font-we
 
 .arrow { color: oklch(0.8 0.13 var(--hue)); fill: currentColor }
 .arrow path { fill: none; stroke: currentColor }
-.arrow text { fill: white; stroke: #1b1830; stroke-width: 5; stroke-linejoin: round; paint-order: stroke }
+
+.arrow text {
+  fill: white;
+  stroke: #1b1830;
+  stroke-width: 5;
+  stroke-linejoin: round;
+  paint-order: stroke;
+}
 
 .note { cursor: pointer; outline: none; fill: oklch(0.8 0.13 var(--hue)) }
 .note text { fill: #1b1626; font-size: 14px }

@@ -64,3 +64,13 @@ test "if Undo takes away the tube on the bench, the first takes its place" {
   tab.click("Undo")
   expect tab.texts(css(".reading")) == ["523 Hz, ringing for 12.0 s"]
 }
+
+test "the porch shows a tube at its length, with its cord where it was drilled" {
+  tab = open_bench()
+  tab.type("Hanging point", "500")
+  test_tabs.wait(200ms)
+
+  // C5 hangs furthest back, so it's drawn first. Its middle is level with the striker, 350 mm down.
+  expect (tab.attribute(css(".tube:first-of-type .metal"), "height") else "").starts_with("534.")
+  expect tab.attribute(css(".tube:first-of-type .pin"), "d") == "M-17 350h4M13 350h4"
+}

@@ -1,11 +1,11 @@
 // The chime, seen from the side and a little above. Its units are millimeters from the canopy.
 import math { pi }
-import ../state/sound
-import ./note_colors { hue }
 import ../rules/rig { HungTube, sail_drop, striker_drop, tube_radius }
 import ../rules/notes
 import ../rules/vector { Vector, heading }
 import ../state/porch
+import ../state/sound
+import ./note_colors { hue }
 
 // How much of a circle's depth shows as height.
 const tilt = 0.24

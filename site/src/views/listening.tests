@@ -24,7 +24,10 @@ test "the arrows, the count and the latest strikes are just what the speaker pla
   expect tab.texts(css(".latest .note-chip")) == played[played.size - 9..]
 
   expect tab.count(css(".arrow")) == heard_pairs().size
+  most = heard_pairs().values().max() else 0
   for (from, to), count in heard_pairs() {
+    width = tab.attribute(css(".arrow[aria-label^='{from} to {to}'] path"), "stroke-width")
+    expect (width == "6") == (count == most)
     tip = point_in(tab, ".arrow[aria-label='{from} to {to}: {count}'] polygon", "points")
     target = point_in(tab, "[aria-label='Only arrows from {to}']", "transform")
     expect (tip - target).length() < 22.0

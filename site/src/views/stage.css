@@ -19,4 +19,10 @@
 
 .wind { position: absolute; bottom: 0.9rem; left: 50%; translate: -50%; width: max-content }
 .wind .row { justify-content: center }
-.wind p { margin: 0 0 0.5rem; text-align: center; font: italic 1rem var(--font-heading); text-shadow: 0 1px 6px black }
+
+.wind p {
+  margin: 0 0 0.5rem;
+  text-align: center;
+  font: italic 1rem var(--font-heading);
+  text-shadow: 0 1px 6px black;
+}

@@ -1,5 +1,13 @@
 textarea { min-height: 3.4rem; word-spacing: 0.15em }
-.songs { display: flex; flex-wrap: wrap; gap: 0.2rem 0.7rem; font-size: 0.8125rem; color: var(--muted-foreground) }
+
+.songs {
+  display: flex;
+  flex-wrap: wrap;
+  gap: 0.2rem 0.7rem;
+  font-size: 0.8125rem;
+  color: var(--muted-foreground);
+}
+
 .skipped { overflow-wrap: anywhere }
 strong { font: 500 1.35rem var(--font-heading); color: #ffe6bd }
 
@@ -8,6 +16,19 @@ strong { font: 500 1.35rem var(--font-heading); color: #ffe6bd }
 .linked > span::before { content: ""; width: 0.7rem; height: 4px }
 .linked > .joined::before { background: #ffe6bd }
 .linked > .repeated::before { background: radial-gradient(circle, #b4aecd 1.5px, #0000 2px) }
-.missing :global(.note-chip) { color: var(--muted-foreground); background: none; outline: 1px dashed; outline-offset: -1px }
 
-.suggestion { display: grid; gap: 0.55rem; padding: 0.6rem 0.75rem 0.75rem; border: 1px solid #f0b06066; border-radius: 12px; background: #f0b06014 }
+.missing :global(.note-chip) {
+  color: var(--muted-foreground);
+  background: none;
+  outline: 1px dashed;
+  outline-offset: -1px;
+}
+
+.suggestion {
+  display: grid;
+  gap: 0.55rem;
+  padding: 0.6rem 0.75rem 0.75rem;
+  border: 1px solid #f0b06066;
+  border-radius: 12px;
+  background: #f0b06014;
+}

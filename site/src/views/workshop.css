@@ -1,4 +1,11 @@
-.setting { display: grid; grid-template-columns: 2.75rem 1fr; align-items: center; gap: 0.3rem 0.5rem; font-weight: 600 }
+.setting {
+  display: grid;
+  grid-template-columns: 2.75rem 1fr;
+  align-items: center;
+  gap: 0.3rem 0.5rem;
+  font-weight: 600;
+}
+
 .setting :is(p, select) { grid-column: 2; font-weight: 400 }
 
 .metals { display: flex; gap: 0.4rem }
@@ -16,11 +23,32 @@
 }
 
 .metals button:hover { opacity: 1 }
-.metals [aria-pressed=true] { opacity: 1; box-shadow: 0 0 0 2px var(--background), 0 0 0 4px var(--primary) }
+
+.metals [aria-pressed=true] {
+  opacity: 1;
+  box-shadow: 0 0 0 2px var(--background), 0 0 0 4px var(--primary);
+}
 
 .rack { display: flex; justify-content: center; height: 4.6rem }
-.rack button { display: flex; flex: 1; flex-direction: column; align-items: center; justify-content: start; gap: 2px; min-width: 0; opacity: 1 }
-.name { font-size: 0.7rem; letter-spacing: -0.04em; white-space: nowrap; color: var(--muted-foreground) }
+
+.rack button {
+  display: flex;
+  flex: 1;
+  flex-direction: column;
+  align-items: center;
+  justify-content: start;
+  gap: 2px;
+  min-width: 0;
+  opacity: 1;
+}
+
+.name {
+  font-size: 0.7rem;
+  letter-spacing: -0.04em;
+  white-space: nowrap;
+  color: var(--muted-foreground);
+}
+
 .pipe { width: 0.75rem; border: 1px dashed #8d86b0; border-radius: 3px }
 .rack button:enabled:hover .pipe { outline: 2px solid #ffffff80 }
 .rack [aria-pressed=true] .name { font-weight: 700; color: oklch(0.8 0.13 var(--hue)) }
