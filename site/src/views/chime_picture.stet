@@ -148,7 +148,10 @@ view Blow(ring: sound.Ring) {
 
 view StrikerAndSail() {
   live striker = project(porch.swinging.striker_offset()) + Vector { y: striker_drop }
-  live sail = project(porch.swinging.sail.offset) / spread + Vector { y: sail_drop }
+  live swung = project(porch.swinging.sail.offset) + Vector { y: sail_drop }
+
+  // The cord keeps its length, so the sail rises as it swings out.
+  live sail = @striker + (@swung - @striker).direction() * (sail_drop - striker_drop)
 
   // The striker is drawn large enough to touch a tube just when it strikes it.
   live radius = (porch.swinging.rig.striker_radius + tube_radius) * spread - half_width
