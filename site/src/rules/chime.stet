@@ -1,7 +1,7 @@
 // A design for a wind chime, and the changes that someone can make to it.
 import json { Json }
 import ./notes { Note, Scale }
-import ./tubes { HangingPoint, Metal, Tube }
+import ./tubes { HangingPoint, Metal, Tube, sweet_spot }
 
 pub const min_tubes = 3
 pub const max_tubes = 8
@@ -44,7 +44,19 @@ pub fn Chime.new(scale: Scale, metal: Metal) -> Chime {
   Chime { scale, metal, tubes: octave }
 }
 
-pub fn Chime.order(self) -> List<Note> { @tubes.map(tube => tube.note) }
+// Whether some chime could have these notes, in this order.
+pub spec fn is_hangable(order: [Note]) -> Bool {
+  min_tubes <= order.size <= max_tubes and every later in 0..order.size {
+    every earlier in 0..later { order[earlier] != order[later] }
+  }
+}
+
+pub fn Chime.order(self) -> List<Note> {
+  claim result.size == @tubes.size and every place, tube in @tubes { result[place] == tube.note }
+  claim is_hangable(result)
+
+  @tubes.map(tube => tube.note)
+}
 
 pub fn Chime.place_of(self, note: Note) -> Size? { @tubes.find_where(tube => tube.note == note) }
 
@@ -84,7 +96,19 @@ pub fn Chime.move_cord(edit self, note: Note, hanging_point: HangingPoint) {
 // Hangs just these notes, in this order, unless no chime could have them. A tube that stays keeps
 // its hanging point.
 pub fn Chime.rehang(edit self, order: [Note]) {
-  claim @order() == order or identical(self, old self)
+  claim if is_hangable(order) { @order() == order } else { identical(self, old self) }
+  claim @scale == old @scale and @metal == old @metal
+
+  // No tube that stays is drilled again, and a new one hangs from its sweet spot.
+  claim every tube in @tubes {
+    every earlier in old @tubes {
+      if earlier.note == tube.note { tube.hanging_point == earlier.hanging_point }
+    }
+  }
+
+  claim every tube in @tubes {
+    (old @order()).has(tube.note) or tube.hanging_point == sweet_spot
+  }
 
   rehung = order.map(note => @tube(note) else Tube { note })
   if can_hang(rehung) { @tubes = rehung }
