@@ -1,5 +1,8 @@
 // Finds the hanging order that puts most of a tune's consecutive notes side by side.
+import ./chime { is_hangable }
 import ./notes { Note }
+
+part proofs/arranging
 
 // The order is a circle, so its last tube is beside its first.
 pub fn are_neighbors(order: [Note], a: Note, b: Note) -> Bool {
@@ -22,12 +25,20 @@ pub data Step { from: Note, to: Note }
 
 // A note that's repeated is the same tube again in any order, so it isn't a step.
 pub fn steps(tune: [Note]) -> List<Step> {
+  claim result == steps_in(tune)
+
   var found = List<Step>()
   for at in 1..tune.size {
     if tune[at - 1] != tune[at] { found.push(Step { from: tune[at - 1], to: tune[at] }) }
   }
 
   found
+}
+
+spec fn steps_in(tune: [Note]) -> [Step] {
+  range_list(1, tune.size)
+    .filter(at => tune[at - 1] != tune[at])
+    .map(at => Step { from: tune[at - 1], to: tune[at] })
 }
 
 // How many of the tune's steps are between tubes that hang side by side.
@@ -44,25 +55,54 @@ pub fn side_by_side(order: [Note], tune: [Note]) -> Int {
   count
 }
 
-// A better order for the same tubes, or none if the search finds that there isn't one.
+// A better order for the same tubes, or none if there isn't one.
 pub fn suggest(order: [Note], tune: [Note]) -> List<Note>? {
   claim if result is some(better) { side_by_side(better, tune) > side_by_side(order, tune) }
 
-  // Taking a suggestion never loses a tube or doubles one.
+  // Taking a suggestion never loses a tube or doubles one, and `Chime.rehang` never refuses it.
   claim if result is some(better) { is_permutation(better, order) }
+  claim if is_hangable(order) and result is some(better) { is_hangable(better) }
+
+  // No order beats the one that's suggested, or the current one if none is.
+  claim every other: List<Note> {
+    if is_hangable(order) and is_permutation(other, order) {
+      side_by_side(other, tune) <= side_by_side(result else order, tune)
+    }
+  }
 
   // Turning the whole circle changes nothing, so the first tube stays where it is.
-  best = best_order(order, settled: 1, judge: Judge(order, tune))
+  judge = Judge(order, tune)
+  best = best_order(order, settled: 1, judge: judge)
+  proof permutation_distinct(best, order, note => note)
+  prove every other: List<Note> {
+    if is_hangable(order) and is_permutation(other, order) {
+      side_by_side(other, tune) <= side_by_side(best, tune)
+    }
+  } by {
+    search_is_enough(order, tune, judge, best, other)
+  }
+
   if side_by_side(best, tune) > side_by_side(order, tune) { best } else { none }
 }
 
 // Tries every way to hang the tubes after the first `settled`. With eight tubes there are 5,040.
 fn best_order(order: [Note], settled: Size, judge: Judge) -> List<Note> {
   claim is_permutation(result, order)
+  claim every other: List<Note> {
+    if is_reordering(other, order, settled) { judge.joined(other) <= judge.joined(result) }
+  }
 
   var best: List<Note> = order
   for place in settled..order.size {
     invariant is_permutation(best, order)
+    invariant judge.joined(order) <= judge.joined(best)
+    invariant every other: List<Note> {
+      every tried in settled..place {
+        if is_reordering(other, order, settled) and other[settled] == order[tried] {
+          judge.joined(other) <= judge.joined(best)
+        }
+      }
+    }
 
     var swapped: List<Note> = copy order
     swapped.swap(settled, place)
@@ -70,14 +110,31 @@ fn best_order(order: [Note], settled: Size, judge: Judge) -> List<Note> {
     if judge.merit(candidate) > judge.merit(best) { best = candidate }
   }
 
+  prove every other: List<Note> {
+    if is_reordering(other, order, settled) { judge.joined(other) <= judge.joined(best) }
+  } by {
+    next_tube_is_unsettled(other, order, settled)
+  }
+
   best
+}
+
+// The same tubes, with the first `settled` of them where they were.
+spec fn is_reordering(other: [Note], order: [Note], settled: Int) -> Bool {
+  other.size == order.size
+    and is_permutation(other, order)
+    and every place in 0..min(settled, order.size) { other[place] == order[place] }
 }
 
 // Compares orders in a time that doesn't grow with the tune. `steps_between` counts the tune's
 // steps between each two notes, in either direction.
 type Judge { current: List<Note>, steps_between: List<List<Int>> }
+  claim @steps_between.size > notes.highest
+  claim every row in @steps_between { row.size > notes.highest }
 
 fn Judge.new(current: [Note], tune: [Note]) -> Judge {
+  claim result.has_counted(steps_in(tune))
+
   var steps_between = List.filled(notes.highest + 1, List.filled(notes.highest + 1, 0))
   for step in steps(tune) {
     steps_between[step.from][step.to] += 1
@@ -87,10 +144,39 @@ fn Judge.new(current: [Note], tune: [Note]) -> Judge {
   Judge { current, steps_between }
 }
 
+spec fn Judge.has_counted(self, taken: [Step]) -> Bool {
+  every a: Note {
+    every b: Note {
+      @steps_between[a][b] == taken.count(step => step.joins(a, b))
+    }
+  }
+}
+
+spec fn Step.joins(self, a: Note, b: Note) -> Bool {
+  (@from == a and @to == b) or (@from == b and @to == a)
+}
+
+spec fn Judge.joined(self, order: [Note]) -> Int {
+  links(order).sum(link => @steps_between[link.from][link.to])
+}
+
+// From each tube to the next, all the way round.
+spec fn links(order: [Note]) -> [Step] {
+  range_list(0, order.size).map(place => Step {
+    from: order[place],
+    to: order[if place + 1 < order.size { place + 1 } else { 0 }],
+  })
+}
+
 // Of two orders that suit the tune equally, the better one leaves more tubes where they are.
 fn Judge.merit(self, order: [Note]) -> (Int, Int) {
+  claim result.0 == @joined(order)
+
   var joined = 0, unmoved = 0
   for place, note in order {
+    invariant joined == links(order)[..place].sum(link => @steps_between[link.from][link.to])
+
+    prove links(order)[place] == Step { from: note, to: order[(place + 1) % order.size] }
     joined += @steps_between[note][order[(place + 1) % order.size]]
     if note == @current[place] { unmoved += 1 }
   }

@@ -1,0 +1,97 @@
+// Why the search's best order is the best of all, although it judges by a table and never moves the
+// first tube.
+part of arranging
+
+// Any other order can be turned to start with the same tube, and the search has tried that one.
+proof fn search_is_enough(order: [Note], tune: [Note], judge: Judge, best: [Note], other: [Note]) {
+  require is_hangable(order), is_permutation(best, order), is_permutation(other, order)
+  require judge.has_counted(steps_in(tune))
+  require every tried: List<Note> {
+    if is_reordering(tried, order, 1) { judge.joined(tried) <= judge.joined(best) }
+  }
+
+  claim side_by_side(other, tune) <= side_by_side(best, tune)
+
+  judges_rightly(order, other, tune, judge)
+  judges_rightly(order, best, tune, judge)
+  permutation_has_same_items(other, order)
+  if other.find(order[0]) is some(first) {
+    turning_changes_nothing(other, first, judge)
+    turned = other[first..] + other[..first]
+    prove is_reordering(turned, order, 1)
+    prove judge.joined(turned) <= judge.joined(best)
+  }
+}
+
+proof fn turning_changes_nothing(order: [Note], first: Int, judge: Judge) {
+  require 0 <= first < order.size
+  claim judge.joined(order[first..] + order[..first]) == judge.joined(order)
+
+  prove links(order[first..] + order[..first]) == links(order)[first..] + links(order)[..first]
+}
+
+proof fn judges_rightly(order: [Note], other: [Note], tune: [Note], judge: Judge) {
+  require is_hangable(order), is_permutation(other, order), judge.has_counted(steps_in(tune))
+  claim judge.joined(other) == side_by_side(other, tune)
+
+  permutation_distinct(other, order, note => note)
+  prove is_hangable(other)
+  counts_either_way(other, steps_in(tune))
+  prove judge.joined(other)
+    == links(other).sum(link => steps_in(tune).count(step => step.joins(link.from, link.to)))
+  prove side_by_side(other, tune)
+    == steps_in(tune).count(step => are_neighbors(other, step.from, step.to))
+}
+
+// Counting each link's steps comes to the same as counting the steps that have a link.
+proof fn counts_either_way(order: [Note], taken: [Step]) {
+  require is_hangable(order)
+  claim links(order).sum(link => taken.count(step => step.joins(link.from, link.to)))
+    == taken.count(step => are_neighbors(order, step.from, step.to))
+
+  if taken.last() is some(last) {
+    earlier = taken[..taken.size - 1]
+    counts_either_way(order, earlier)
+    is_counted_once(order, last)
+    prove links(order).sum(link => taken.count(step => step.joins(link.from, link.to)))
+      == links(order).sum(link => earlier.count(step => step.joins(link.from, link.to)))
+        + links(order).count(link => last.joins(link.from, link.to))
+  }
+}
+
+// With three or more different tubes, no two have more than one link.
+proof fn is_counted_once(order: [Note], step: Step) {
+  require is_hangable(order)
+  claim links(order).count(link => step.joins(link.from, link.to))
+    == Int(are_neighbors(order, step.from, step.to))
+
+  if links(order).find_where(link => step.joins(link.from, link.to)) is some(place) {
+    count_differs_at(links(order), place, link => step.joins(link.from, link.to), _ => false)
+  } else {
+    prove every place in 0..order.size {
+      not step.joins(links(order)[place].from, links(order)[place].to)
+    }
+
+    prove every place in 0..order.size {
+      not step.joins(order[place], order[if place + 1 < order.size { place + 1 } else { 0 }])
+    }
+  }
+}
+
+// Whatever comes after the settled tubes is one of those that the search swaps in there.
+proof fn next_tube_is_unsettled(other: [Note], order: [Note], settled: Size) {
+  require is_reordering(other, order, settled)
+  claim if settled < order.size {
+    any place in settled..order.size { order[place] == other[settled] }
+  } else {
+    other == order
+  }
+
+  if settled < order.size {
+    prove other[..settled] == order[..settled]
+    permutation_count_of(other, order, other[settled])
+    count_of_concat(other[..settled], other[settled..], other[settled])
+    count_of_concat(order[..settled], order[settled..], other[settled])
+    count_of_positive(order[settled..], other[settled])
+  }
+}
