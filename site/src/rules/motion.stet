@@ -1,6 +1,7 @@
 // How a chime swings. It's worked out from above, at the level of the striker, where the striker
 // and the tubes are discs on pendulums. The sail is a second pendulum that hangs from the striker.
 import ./contact { Contact }
+import ./readings { Reading, is_touching, strikes_since }
 import ./notes { Note }
 import ./rig { Rig, sail_drop, striker_drop, tube_radius }
 import ./vector { Vector, heading }
@@ -48,6 +49,8 @@ data Disc { note: Note?, rest: Vector, radius: F64, grams: F64 }
 
 // The striker, and then each tube.
 fn discs_of(rig: Rig) -> List<Disc> {
+  claim are_discs_of(result, rig)
+
   var discs: List<Disc> = [
     Disc { note: none, rest: Vector {}, radius: rig.striker_radius, grams: striker_grams },
   ]
@@ -58,8 +61,27 @@ fn discs_of(rig: Rig) -> List<Disc> {
   discs
 }
 
+spec fn are_discs_of(discs: [Disc], rig: Rig) -> Bool {
+  discs.size == rig.tubes.size + 1
+    and identical(discs[0], Disc {
+      note: none,
+      rest: Vector {},
+      radius: rig.striker_radius,
+      grams: striker_grams,
+    })
+    and every at in 1..discs.size {
+      tube = rig.tubes[at - 1]
+      identical(discs[at], Disc {
+        note: tube.note,
+        rest: tube.hook,
+        radius: tube_radius,
+        grams: tube.grams,
+      })
+    }
+}
+
 // There's a swing for each disc, and a contact for each pair of them. `twist` is how far the sail
-// has turned on its cord, in radians.
+// has turned on its cord, in radians. `history` has every reading since the chime was at rest.
 pub type Motion {
   pub readonly rig: Rig,
   pub readonly sail: Swing = Swing {},
@@ -67,7 +89,15 @@ pub type Motion {
   discs: List<Disc>,
   swings: List<Swing>,
   contacts: List<List<Contact>>,
+  pub readonly history: ProofOnly<List<Reading>> = proof_only([]),
 }
+  claim are_discs_of(@discs, @rig)
+  claim @swings.size == @discs.size and @contacts.size == @discs.size
+  claim every later, row in @contacts { row.size == later }
+  // Nothing but a reading of a pair's own gap ever changes whether it's touching.
+  claim every b in 0..@discs.size {
+    every a in 0..b { @contacts[b][a].is_touching == is_touching(@history, a, b) }
+  }
 
 pub fn Motion.new(rig: Rig) -> Motion {
   discs = discs_of(rig)
@@ -93,17 +123,60 @@ pub fn Motion.tube_offset(self, place: Size) -> Vector { @swings[place + 1].offs
 
 // Runs until the wind's clock reaches `until`, and returns the strikes in the order they happened.
 pub fn Motion.run(edit self, edit wind: Wind, until: F64) -> List<Strike> {
+  // Each fresh collision strikes its own tubes once, and there are no other strikes.
+  claim identical(result, strikes_since(@history, old @history.size))
+  claim @has_gone_on_from(old self)
+  claim every strike in result { @rig.has(strike.note) }
+
+  // It can't keep that rule by stopping short, or by never looking at some pair.
+  claim not (wind.seconds < until)
+  claim if old wind.seconds < until { @has_read_pairs_below(@discs.size, old @history.size) }
+
   var strikes = List<Strike>()
   while wind.seconds < until {
+    invariant @has_played(strikes, old self)
+    invariant identical(wind, old wind) or @has_read_pairs_below(@discs.size, old @history.size)
+
     wind.advance(step_seconds)
     @swing_sail_and_striker(wind)
     @swing_tubes(wind)
     for later in 1..@discs.size {
-      for earlier in 0..later { @collide(earlier, later, edit strikes) }
+      invariant @has_played(strikes, old self)
+      invariant @has_read_pairs_below(later, old @history.size)
+
+      for earlier in 0..later {
+        invariant @has_played(strikes, old self)
+        invariant @has_read_pairs_below(later, old @history.size)
+        invariant every a in 0..earlier { @has_read(a, later, old @history.size) }
+
+        @collide(earlier, later, edit strikes)
+      }
     }
   }
 
   strikes
+}
+
+spec fn Motion.has_gone_on_from(self, start: Motion) -> Bool {
+  identical(@rig, start.rig)
+    and start.history.size <= @history.size
+    and identical(@history[..start.history.size], start.history)
+}
+
+spec fn Motion.has_played(self, strikes: [Strike], start: Motion) -> Bool {
+  @has_gone_on_from(start)
+    and identical(strikes, strikes_since(@history, start.history.size))
+    and every strike in strikes { @rig.has(strike.note) }
+}
+
+spec fn Motion.has_read(self, a: Int, b: Int, since: Int) -> Bool {
+  any at, reading in @history { at >= since and reading.is_of(a, b) }
+}
+
+spec fn Motion.has_read_pairs_below(self, end: Int, since: Int) -> Bool {
+  every b in 0..end {
+    every a in 0..b { @has_read(a, b, since) }
+  }
 }
 
 // The wind pushes mostly on the sail's face, and the sail twirls one way and then the other as its
@@ -143,6 +216,16 @@ fn Motion.swing_tubes(edit self, wind: Wind) {
 // Bounces two discs apart if they overlap. In a fresh collision each tube of the two sounds, and
 // the one that was moving faster is counted first.
 fn Motion.collide(edit self, a: Size, b: Size, edit strikes: List<Strike>) {
+  proved require a < b < @discs.size
+  claim identical(@history, old @history + [(old self).reading(a, b)])
+  claim identical(
+    strikes,
+    old strikes + readings.strikes_of((old self).reading(a, b), old @history),
+  )
+  claim identical(@rig, old @rig)
+  claim every at in old strikes.size..strikes.size { @rig.has(strikes[at].note) }
+
+  @history = proof_only(@history + [@reading(a, b)])
   between = @discs[b].rest + @swings[b].offset - @discs[a].rest - @swings[a].offset
   gap = between.length() - @discs[a].radius - @discs[b].radius
   normal = between.direction()
@@ -157,6 +240,22 @@ fn Motion.collide(edit self, a: Size, b: Size, edit strikes: List<Strike>) {
 
   if gap < 0.0 {
     @push_apart(a, b, normal * -gap, normal * ((1.0 + bounce) * max(speed, 0.0)))
+  }
+}
+
+// How two discs stand just now.
+spec fn Motion.reading(self, a: Size, b: Size) -> Reading {
+  require a < b < @discs.size
+
+  between = @discs[b].rest + @swings[b].offset - @discs[a].rest - @swings[a].offset
+  is_a_faster = @swings[a].velocity.length() >= @swings[b].velocity.length()
+  Reading {
+    a,
+    b,
+    gap: between.length() - @discs[a].radius - @discs[b].radius,
+    speed: (@swings[a].velocity - @swings[b].velocity).dot(between.direction()),
+    faster: @discs[if is_a_faster { a } else { b }].note,
+    slower: @discs[if is_a_faster { b } else { a }].note,
   }
 }
 

@@ -32,6 +32,8 @@ pub fn Rig.new(chime: Chime) -> Rig {
   }
 }
 
+pub spec fn Rig.has(self, note: Note) -> Bool { any tube in @tubes { tube.note == note } }
+
 // The first place is at the back, and the others follow it clockwise.
 pub fn toward_place(place: Int, count: Int) -> Vector {
   heading(tau * (F64(place) / F64(count) - 0.25))
