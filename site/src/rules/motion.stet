@@ -100,15 +100,38 @@ pub type Motion {
   }
 
 pub fn Motion.new(rig: Rig) -> Motion {
+  claim identical(result.rig, rig) and result.is_at_rest()
+
   discs = discs_of(rig)
   swings = List.filled(discs.size, Swing {})
   contacts = List.filled_by(discs.size, later => List.filled(later, Contact()))
   Motion { rig, discs, swings, contacts }
 }
 
-// A chime that's altered goes on swinging, and what was touching still is. But with more or fewer
-// tubes every hook has moved, so it starts from rest.
+spec fn Motion.is_at_rest(self) -> Bool {
+  @history.is_empty()
+    and identical(@sail, Swing {})
+    and every swing in @swings { identical(swing, Swing {}) }
+}
+
+// A chime that's altered goes on swinging, and what was touching still is. Both go by the hook,
+// whichever tube is now on it. But with more or fewer tubes every hook has moved, so it starts from
+// rest.
 pub fn Motion.refit(edit self, rig: Rig) {
+  claim identical(@rig, rig)
+  claim if rig.tubes.size == old @rig.tubes.size {
+    identical(self, Motion { ..old self, rig, discs: @discs })
+  } else {
+    @is_at_rest()
+  }
+
+  // Nor does an alteration move two parts together or apart.
+  claim if rig.has_layout_of(old @rig) {
+    every b in 0..@discs.size {
+      every a in 0..b { identical(@reading(a, b).gap, (old self).reading(a, b).gap) }
+    }
+  }
+
   if rig.tubes.size == @rig.tubes.size {
     @discs = discs_of(rig)
     @rig = rig

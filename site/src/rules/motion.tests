@@ -73,9 +73,79 @@ test "an endless gale never flings a part away" {
   }
 }
 
+test "a moderate gust strikes within a second and a half, whichever way the sail is facing" {
+  var motion = Motion(Rig(Chime(:major_pentatonic, each(Metal.all)))), air = Wind { breeze: :still }
+  air.fan(heading(F64(each(0..12)) / 2.0) * 1.5)
+  expect not motion.run(edit air, 1.5).is_empty()
+}
+
+// Holds the last of six tubes this far in for one step, and returns what sounds. It meets the
+// striker 16 mm in.
+fn shove(edit motion: Motion, depth: F64) -> List<Note> {
+  inward = motion.rig.tubes[5].hook.direction() * -1.0
+  motion.swings[0] = Swing {}
+  motion.swings[6] = Swing { offset: inward * depth, velocity: inward * 100.0 }
+  one_step(edit motion)
+}
+
+// Holds the first of six tubes this far toward the second, which it meets at 35 mm.
+fn shove_aside(edit motion: Motion, distance: F64) -> List<Note> {
+  toward = (motion.rig.tubes[1].hook - motion.rig.tubes[0].hook).direction()
+  motion.swings[1] = Swing { offset: toward * distance, velocity: toward * 100.0 }
+  motion.swings[2] = Swing {}
+  one_step(edit motion)
+}
+
+fn one_step(edit motion: Motion) -> List<Note> {
+  var air = Wind { breeze: :still }
+  motion.run(edit air, step_seconds / 2.0).map(strike => strike.note)
+}
+
+test "a tube that's shoved into the striker at every step sounds once, until it has come away" {
+  var motion = Motion(pentatonic()), counts = List<Int>()
+  for depth in [16.0, 16.0, 15.0, 16.0, 10.0, 16.0, 16.0] {
+    counts.push(shove(edit motion, depth).size)
+  }
+
+  expect counts == [1, 0, 0, 0, 0, 1, 0]
+}
+
+// Each way to alter the pentatonic chime that leaves six tubes, and the notes that are then on
+// three of its hooks.
+table Alteration | first: Note | second: Note | last: Note {
+  nothing        | 72          | 74           | 84
+  metal          | 72          | 74           | 84
+  length         | 91          | 74           | 67
+  hanging_point  | 72          | 74           | 84
+  order          | 84          | 76           | 74
+  scale          | 72          | 75           | 84
+}
+
+fn altered(alteration: Alteration) -> Rig {
+  var design = Chime(:major_pentatonic, :aluminum)
+  match alteration {
+    :nothing => {}
+    :metal => design.set_metal(:copper)
+    :length => {
+      design.recut(72, 91)
+      design.recut(84, 67)
+    }
+    :hanging_point => {
+      design.move_cord(72, 20)
+      design.move_cord(84, 500)
+    }
+    :order => design.rehang([84, 76, 72, 81, 79, 74])
+    :scale => design = Chime(:minor_pentatonic, :aluminum)
+  }
+
+  Rig(design)
+}
+
 test "altering a chime in mid swing doesn't sound its resting contacts again" {
+  other = altered(each(Alteration.all))
   var motion = Motion(pentatonic()), air = Wind { breeze: :brisk }, strikes = List<Strike>()
   for frame in 1..=2400 {
+    motion.refit(other)
     motion.refit(pentatonic())
     strikes.extend(motion.run(edit air, F64(frame) / 120.0))
   }
@@ -83,24 +153,43 @@ test "altering a chime in mid swing doesn't sound its resting contacts again" {
   expect strikes == listen(pentatonic(), :brisk, 20.0)
 }
 
-test "a moderate gust strikes within a second and a half, whichever way the sail is facing" {
-  var motion = Motion(Rig(Chime(:major_pentatonic, each(Metal.all)))), air = Wind { breeze: :still }
-  air.fan(heading(F64(each(0..12)) / 2.0) * 1.5)
-  expect not motion.run(edit air, 1.5).is_empty()
+test "a tube that's altered against the striker is silent until it comes away, and then has its new note" {
+  alteration = each(Alteration.all)
+  var motion = Motion(pentatonic())
+  expect shove(edit motion, 16.0) == [84]
+  motion.refit(altered(alteration))
+  for depth in [16.0, 15.0, 16.0, 10.0] { expect shove(edit motion, depth).is_empty() }
+  expect shove(edit motion, 16.0) == [alteration.last]
 }
 
-test "a tube that's shoved into the striker at every step sounds once, until it has come away" {
-  rig = pentatonic()
-  inward = rig.tubes[5].hook.direction() * -1.0
-  var motion = Motion(rig), air = Wind { breeze: :still }, counts = List<Int>()
+test "two tubes that are altered while they touch are silent until they part" {
+  alteration = each(Alteration.all)
+  var motion = Motion(pentatonic())
+  expect shove_aside(edit motion, 35.0) == [72, 74]
+  motion.refit(altered(alteration))
+  for distance in [35.0, 34.0, 35.0, 30.0] { expect shove_aside(edit motion, distance).is_empty() }
+  expect shove_aside(edit motion, 35.0) == [alteration.first, alteration.second]
+}
 
-  // The tube meets the striker 16 mm in.
-  for depth in [16.0, 16.0, 15.0, 16.0, 10.0, 16.0, 16.0] {
-    motion.swings[0] = Swing {}
-    motion.swings[6] = Swing { offset: inward * depth, velocity: inward * 100.0 }
-    next_step = air.seconds + step_seconds / 2.0
-    counts.push(motion.run(edit air, next_step).size)
-  }
+test "an altered chime swings with its new weights and cords" {
+  alteration = each(Alteration.all)
+  var motion = Motion(pentatonic()), air = Wind { breeze: :brisk }
+  motion.refit(altered(alteration))
+  strikes = motion.run(edit air, 10.0)
+  expect strikes == listen(altered(alteration), :brisk, 10.0)
+  expect (strikes == listen(pentatonic(), :brisk, 10.0)) == (alteration == :nothing)
+}
 
-  expect counts == [1, 0, 0, 0, 0, 1, 0]
+test "with more or fewer tubes a swinging chime starts from rest, with nothing touching" {
+  var design = Chime(:major, :steel)
+  design.rehang(Scale.major.octave()[..each(3, 4, 5, 7, 8)])
+  var motion = Motion(pentatonic()), air = Wind { breeze: :brisk }
+  expect not motion.run(edit air, 5.0).is_empty()
+  motion.refit(Rig(design))
+  air.breeze = :still
+  expect motion.run(edit air, 10.0).is_empty()
+  expect motion.contacts.all(row => row.all(pair => not pair.is_touching))
+
+  air.breeze = :brisk
+  expect Set.of(motion.run(edit air, 60.0).map(strike => strike.note)) == Set.of(design.order())
 }

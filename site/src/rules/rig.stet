@@ -21,6 +21,9 @@ pub data HungTube { key note: Note, hook: Vector, top: F64, hole: F64, length: F
 pub data Rig { radius: F64, striker_radius: F64, tubes: List<HungTube> }
 
 pub fn Rig.new(chime: Chime) -> Rig {
+  claim result.tubes.size == chime.tubes.size
+  claim every place, tube in result.tubes { tube.note == chime.tubes[place].note }
+
   count = chime.tubes.size
   radius = 42.0 + 3.0 * F64(count)
   Rig {
@@ -33,6 +36,17 @@ pub fn Rig.new(chime: Chime) -> Rig {
 }
 
 pub spec fn Rig.has(self, note: Note) -> Bool { any tube in @tubes { tube.note == note } }
+
+pub spec fn Rig.has_layout_of(self, other: Rig) -> Bool {
+  @tubes.size == other.tubes.size and identical(@striker_radius, other.striker_radius)
+    and every place, tube in @tubes { identical(tube.hook, other.tubes[place].hook) }
+}
+
+// No metal, length, hanging point or order moves a hook or resizes the striker.
+pub proof fn layout_goes_by_count(a: Chime, b: Chime) {
+  require a.tubes.size == b.tubes.size
+  claim Rig(a).has_layout_of(Rig(b))
+}
 
 // The first place is at the back, and the others follow it clockwise.
 pub fn toward_place(place: Int, count: Int) -> Vector {
