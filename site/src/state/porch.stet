@@ -49,8 +49,9 @@ fn advance(seconds: F64) {
   // The breeze drops while the mallet plays, so that its melody can be heard.
   @air.breeze = if sound.play.running and not @is_skipping { :still } else { @breeze }
   @elapsed += seconds
-  for strike in @swinging.run(edit @air, until: @elapsed) {
-    recording.add(strike.note)
+  strikes = @swinging.run(edit @air, until: @elapsed)
+  recording.add(strikes)
+  for strike in strikes {
     if not @is_skipping { sound.ring(strike.note, strike.speed) }
   }
 

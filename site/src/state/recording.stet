@@ -1,14 +1,16 @@
-// What has been heard. Each hanging order has a record of its own, so its arrows are never mixed
-// with another's, and they come back if that order is hung again.
-import ../rules/notes { Note }
-import ../rules/record { Record }
+// What has been heard, and the record of the order that's hanging.
+import ../rules/logbook { Logbook }
+import ../rules/motion { Strike }
 import ./design
 
-var records = Map<List<Note>, Record>()
+var book = Logbook()
 
-pub live current = @records.get(design.order) else Record()
+pub live current = @book.record_of(design.order)
 pub live arrows = @current.arrows()
 
-pub fn add(note: Note) { @records.get_or_insert(design.order, Record()).add(note) }
+// Most frames have no strikes, and needn't have the arrows worked out again.
+pub fn add(strikes: [Strike]) {
+  if not strikes.is_empty() { @book.add(design.order, strikes) }
+}
 
-pub fn clear() { _ = @records.swap_remove(design.order) }
+pub fn clear() { @book.clear(design.order) }
