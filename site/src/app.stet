@@ -1,12 +1,25 @@
 import icons { Icon }
 import ./audio/speaker { Speaker }
 import ./audio/synthesizer { Synthesizer }
+import ./rules/logbook { Logbook }
+import ./rules/motion { Motion }
+import ./rules/record { Record }
+import ./state/porch
 import ./state/sound
 import ./views/designing { Designing }
 import ./views/listening { Listening }
 import ./views/stage { Stage }
 
 with Speaker = Synthesizer {}
+
+// No handler or task can go round the claims on `porch.advance`, to make strikes or record them.
+claim never uses Motion.run except [porch.advance]
+claim never uses Logbook.add except [porch.advance]
+claim never uses Record.add except [Logbook.add]
+
+// Only the wind and the mallet sound a tube.
+claim never uses sound.ring except [porch.advance, sound.tap]
+claim never uses Speaker.play except [sound.ring]
 
 view Page() {
   <div class="porch dark">

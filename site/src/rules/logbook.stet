@@ -37,7 +37,7 @@ pub fn Logbook.clear(edit self, order: List<Note>) {
   _ = @records.swap_remove(order)
 }
 
-spec fn Logbook.differs_only_in(self, order: List<Note>, earlier: Logbook) -> Bool {
+pub spec fn Logbook.differs_only_in(self, order: List<Note>, earlier: Logbook) -> Bool {
   every other: List<Note> {
     other == order or identical(@records.get(other), earlier.records.get(other))
   }

@@ -21,8 +21,7 @@ pub data HungTube { key note: Note, hook: Vector, top: F64, hole: F64, length: F
 pub data Rig { radius: F64, striker_radius: F64, tubes: List<HungTube> }
 
 pub fn Rig.new(chime: Chime) -> Rig {
-  claim result.tubes.size == chime.tubes.size
-  claim every place, tube in result.tubes { tube.note == chime.tubes[place].note }
+  claim result.order() == chime.order()
 
   count = chime.tubes.size
   radius = 42.0 + 3.0 * F64(count)
@@ -35,10 +34,15 @@ pub fn Rig.new(chime: Chime) -> Rig {
   }
 }
 
-pub spec fn Rig.has(self, note: Note) -> Bool { any tube in @tubes { tube.note == note } }
+pub fn Rig.order(self) -> List<Note> { @tubes.map(tube => tube.note) }
+
+pub spec fn Rig.has(self, note: Note) -> Bool {
+  any tube in @tubes { tube.note == note }
+}
 
 pub spec fn Rig.has_layout_of(self, other: Rig) -> Bool {
-  @tubes.size == other.tubes.size and identical(@striker_radius, other.striker_radius)
+  @tubes.size == other.tubes.size
+    and identical(@striker_radius, other.striker_radius)
     and every place, tube in @tubes { identical(tube.hook, other.tubes[place].hook) }
 }
 

@@ -1,5 +1,6 @@
 // The wind and the swinging chime, moved on a frame at a time.
 import math { tau }
+import ../rules/logbook { Logbook }
 import ../rules/motion { Motion }
 import ../rules/rig { Rig }
 import ../rules/vector { Vector, heading }
@@ -43,14 +44,41 @@ pub fn skip_ahead() {
   @seconds_to_skip = 300.0
 }
 
-fn advance(seconds: F64) {
-  if @swinging.rig != @designed { @swinging.refit(@designed) }
+fn advance(hanging: Rig, seconds: F64) {
+  // The wind plays the order that's hanging, even if that has only just changed.
+  proved require hanging.order() == design.order
+  claim before Motion.run(played, _, _) { played.rig.order() == hanging.order() }
+  claim Motion.run.calls.size == 1
+
+  // Its strikes all go into that order's record, once, and nothing else does.
+  claim after Motion.run returned played { played.is_empty() or Logbook.add called }
+  claim Logbook.add.calls.size <= 1 and Logbook.clear never called
+  claim before Logbook.add(_, order, recorded) {
+    order == hanging.order() and last Motion.run returned played and identical(played[..], recorded)
+  }
+
+  // No record gets a note that it has no tube for, whose arrows couldn't be drawn.
+  claim before Logbook.add(_, order, recorded) {
+    every strike in recorded { order.has(strike.note) }
+  }
+
+  // Nothing rings but one of those strikes, and there are no more rings than strikes.
+  claim before sound.ring(note, speed, _) {
+    last Motion.run returned played
+      and any strike in played { strike.note == note and identical(strike.speed, speed) }
+  }
+
+  claim before sound.ring(_, _, _) {
+    last Motion.run returned played and sound.ring.calls.size < played.size
+  }
+
+  if @swinging.rig != hanging { @swinging.refit(hanging) }
 
   // The breeze drops while the mallet plays, so that its melody can be heard.
   @air.breeze = if sound.play.running and not @is_skipping { :still } else { @breeze }
   @elapsed += seconds
   strikes = @swinging.run(edit @air, until: @elapsed)
-  recording.add(strikes)
+  recording.add(hanging.order(), strikes)
   for strike in strikes {
     if not @is_skipping { sound.ring(strike.note, strike.speed) }
   }
@@ -67,7 +95,7 @@ task blow {
     // A hidden tab gets no frames, so a long gap counts as a short one.
     seconds = min(now - last_frame, 100.0) / 1000.0
     last_frame = now
-    advance(if @is_skipping { skip_per_frame } else { seconds })
+    advance(@designed, if @is_skipping { skip_per_frame } else { seconds })
     @drift += @air.blowing() * seconds
   }
 }

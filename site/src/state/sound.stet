@@ -44,6 +44,8 @@ pub fn set_wind(strength: F64) {
 
 // Rings a tube that has been hit at this many millimeters a second.
 pub fn ring(note: Note, speed: F64, is_by_mallet: Bool = false) {
+  claim Speaker.play.calls.size <= 1
+
   chime = design.current
   place = chime.place_of(note) else return
   partials = chime.tubes[place].partials(chime.metal)
@@ -65,6 +67,8 @@ pub fn ring(note: Note, speed: F64, is_by_mallet: Bool = false) {
 
 // A mallet's tap says nothing about what the wind favors, so it isn't recorded.
 pub fn tap(note: Note) {
+  claim before ring(tapped, _, is_by_mallet) { tapped == note and is_by_mallet }
+
   wake()
   ring(note, 250.0, is_by_mallet: true)
 }
