@@ -82,3 +82,49 @@ test "the favorite melodies are those that the speaker played most, and can be p
   wait(3s)
   expect heard()[played.size..].join(" ") == melodies[1]
 }
+
+// The record on show has this many strikes, and ends with the same ones.
+fn shows_record(tab: BrowserTab, played: [Text]) -> Bool {
+  tab.texts(css(".strike-count")) == ["{played.size} strikes"]
+    and tab.texts(css(".latest .note-chip")) == played[played.size - 9..]
+}
+
+test "rehung in mid swing, each order has just its own strikes, and Clear leaves the other's" {
+  tab = open_porch()
+  tab.click("Favor a tune")
+  tab.type("Your tune", "C E A")
+  tab.click("Turn sound on")
+  tab.click("Brisk")
+  wait(6s)
+  first = heard()
+
+  tab.click("Hang them this way")
+  expect tab.is_visible("0 strikes")
+  wait(6s)
+  switched_back = heard().size
+  expect shows_record(tab, heard()[first.size..])
+
+  tab.click("Clear")
+  tab.click("Undo")
+  expect shows_record(tab, first)
+  wait(2s)
+  expect heard().size > switched_back and shows_record(tab, first + heard()[switched_back..])
+}
+
+test "a new metal or hanging point adds to the same record, without the mallet's tap" {
+  tab = open_porch()
+  tab.click("Turn sound on")
+  tab.click("Brisk")
+  wait(5s)
+  tab.click("Steel")
+  wait(5s)
+  earlier = heard()
+  expect shows_record(tab, earlier)
+
+  tab.click("Cut and drill")
+  tab.press_in("Hanging point", "right")
+  expect heard() == earlier + ["C5"]
+  wait(2s)
+  later = heard()[earlier.size + 1..]
+  expect not later.is_empty() and shows_record(tab, earlier + later)
+}

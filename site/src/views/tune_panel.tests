@@ -28,6 +28,26 @@ test "a suggestion gives what it promised when it's taken, and can be undone" {
   expect tab.texts(css(".score")) == ["3 of 8 steps side by side"]
 }
 
+// "C" has to mean C5 in both orders, although C6 hangs before it at first.
+test "a suggestion keeps its promise when two tubes share a letter, and keeps a drilled hole" {
+  tab = open_porch()
+  for _ in 0..2 { tab.click("Hang C5") }
+  tab.click("Cut and drill")
+  tab.click("Work on C5")
+  tab.type("Hanging point", "500")
+  tab.click("Favor a tune")
+  tab.type("Your tune", "G C A C G")
+  expect hung(tab) == "D5 E5 G5 A5 C6 C5"
+  expect tab.texts(css(".score")) == ["0 of 4 steps side by side"]
+  expect tab.is_visible("This order would make it 4 of 4")
+
+  tab.click("Hang them this way")
+  expect tab.texts(css(".score")) == ["4 of 4 steps side by side"]
+  tab.click("Cut and drill")
+  tab.click("Work on C5")
+  expect tab.value("Hanging point") == "500"
+}
+
 test "a song's missing tubes are named, and hung in one press" {
   tab = open_with_tune("")
   tab.click("Amazing Grace")

@@ -48,6 +48,19 @@ test "a new arrangement starts a new record, and Undo brings the old one back" {
   expect tab.texts(css(".strike-count")) == counted
 }
 
+test "a chime goes on swinging in a new metal, and starts from rest with a tube fewer" {
+  (change, is_swinging) = each(("Copper", true), ("Hang D5", false))
+  tab = open_porch()
+  tab.click("Turn sound on")
+  tab.click("Brisk")
+  wait(4s)
+  tab.click("Still")
+  tab.click(change)
+  played = heard().size
+  wait(5s)
+  expect (heard().size > played) == is_swinging
+}
+
 test "the chime outlasts a reload, and Undo can't erase another tab's change" {
   tab = open_porch()
   tab.click("Hang D5")
