@@ -56,6 +56,13 @@ fn Written.note(self, hung: [Note]) -> Note {
   hung.filter(note => note % 12 == semitone).min() else (72 + semitone)
 }
 
+// The tune is read again after a suggestion is taken, and each note has to mean what it did.
+pub proof fn ignores_hanging_order(semitone: Int, octave: Int?, hung: [Note], rehung: [Note]) {
+  require -1 <= semitone <= 12, 0 <= (octave else 0) <= 9
+  require is_permutation(hung, rehung)
+  claim Written { semitone, octave }.note(hung) == Written { semitone, octave }.note(rehung)
+}
+
 pub fn Tune.read(text: Str, hung: [Note]) -> Tune {
   var spaced: Text = text
   for separator in separators { spaced = spaced.replace(separator, " ") }

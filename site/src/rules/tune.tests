@@ -1,3 +1,6 @@
+import ./chime { Chime }
+import ./notes { Scale }
+
 const pentatonic: List<Note> = [84, 72, 74, 76, 79, 81]
 
 fn spelled(text: Str) -> Text { notes.names(Tune.read(text, pentatonic).notes) }
@@ -33,6 +36,18 @@ test "missing notes are added, and unused tubes make way only when there's no ro
   expect Tune.read("A F B G4", pentatonic).completed(pentatonic).map(order => notes.names(order))
     == "C6 C5 D5 E5 A5 G4 F5 B5"
   expect Tune.read("C C# D Eb E F F# G A", pentatonic).completed(pentatonic) is none
+}
+
+test "any tune of up to eight notes can have what's missing hung" (
+  scale: Scale,
+  melody: List<Note>,
+) {
+  var design = Chime(scale, :brass)
+  completed = Tune { notes: melody }.completed(design.order())
+  expect (completed is none) == (Set.of(melody).size > 8)
+  order = completed else return
+  design.rehang(order)
+  expect design.order() == order and melody.all(note => design.has(note))
 }
 
 test "every song can be read, and fits on a chime" {
