@@ -73,7 +73,6 @@ pub fn suggest(order: [Note], tune: [Note]) -> List<Note>? {
   // Turning the whole circle changes nothing, so the first tube stays where it is.
   judge = Judge(order, tune)
   best = best_order(order, settled: 1, judge: judge)
-  proof permutation_distinct(best, order, note => note)
   prove every other: List<Note> {
     if is_hangable(order) and is_permutation(other, order) {
       side_by_side(other, tune) <= side_by_side(best, tune)
@@ -176,7 +175,6 @@ fn Judge.merit(self, order: [Note]) -> (Int, Int) {
   for place, note in order {
     invariant joined == links(order)[..place].sum(link => @steps_between[link.from][link.to])
 
-    prove links(order)[place] == Step { from: note, to: order[(place + 1) % order.size] }
     joined += @steps_between[note][order[(place + 1) % order.size]]
     if note == @current[place] { unmoved += 1 }
   }

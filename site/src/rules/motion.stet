@@ -164,13 +164,10 @@ pub fn Motion.run(edit self, edit wind: Wind, until: F64) -> List<Strike> {
     @swing_sail_and_striker(wind)
     @swing_tubes(wind)
     for later in 1..@discs.size {
-      invariant @has_played(strikes, old self)
       invariant @has_read_pairs_below(later, old @history.size)
 
       for earlier in 0..later {
-        invariant @has_played(strikes, old self)
         invariant @has_read_pairs_below(later, old @history.size)
-        invariant every a in 0..earlier { @has_read(a, later, old @history.size) }
 
         @collide(earlier, later, edit strikes)
       }

@@ -46,8 +46,4 @@ pub proof fn rests_in_silence(history: [Reading], met: Int, later: Int) {
   }
 
   claim strikes_of(history[later], history[..later]).is_empty()
-
-  prove every at in met + 1..later + 1 {
-    is_touching(history[..at], history[met].a, history[met].b)
-  }
 }

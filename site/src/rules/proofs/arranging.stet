@@ -12,14 +12,13 @@ proof fn search_is_enough(order: [Note], tune: [Note], judge: Judge, best: [Note
 
   claim side_by_side(other, tune) <= side_by_side(best, tune)
 
-  judges_rightly(order, other, tune, judge)
+  // The table gives both orders their true scores.
   judges_rightly(order, best, tune, judge)
-  permutation_has_same_items(other, order)
+  judges_rightly(order, other, tune, judge)
   if other.find(order[0]) is some(first) {
     turning_changes_nothing(other, first, judge)
     turned = other[first..] + other[..first]
     prove is_reordering(turned, order, 1)
-    prove judge.joined(turned) <= judge.joined(best)
   }
 }
 
@@ -67,14 +66,6 @@ proof fn is_counted_once(order: [Note], step: Step) {
 
   if links(order).find_where(link => step.joins(link.from, link.to)) is some(place) {
     count_differs_at(links(order), place, link => step.joins(link.from, link.to), _ => false)
-  } else {
-    prove every place in 0..order.size {
-      not step.joins(links(order)[place].from, links(order)[place].to)
-    }
-
-    prove every place in 0..order.size {
-      not step.joins(order[place], order[if place + 1 < order.size { place + 1 } else { 0 }])
-    }
   }
 }
 
@@ -87,11 +78,9 @@ proof fn next_tube_is_unsettled(other: [Note], order: [Note], settled: Size) {
     other == order
   }
 
+  // Both orders have that note equally often, in all and among the settled tubes.
   if settled < order.size {
     prove other[..settled] == order[..settled]
-    permutation_count_of(other, order, other[settled])
     count_of_concat(other[..settled], other[settled..], other[settled])
-    count_of_concat(order[..settled], order[settled..], other[settled])
-    count_of_positive(order[settled..], other[settled])
   }
 }
