@@ -16,18 +16,34 @@ Hang some tubes, fan a breeze through them, and learn which melodies their arran
 
 ## The rules that it keeps
 
-**A tube sounds only on a fresh collision.** It's proved that a pair of parts sounds just when they newly touch fast enough to hear, and then can't sound again until they've been more than 2 mm apart. The physics that measures those gaps, and the path from there to the speaker, are only tested. The one other thing that can hit a tube is the mallet, which you see when you work on a tube or press Play.
+**A tube sounds only on a fresh collision.** The one other thing that can hit a tube is the mallet, which you see when you work on a tube or press Play.
 
-**Arrow counts exactly match the recorded strikes.** It's proved that each pair of notes that sounded in turn has an arrow with just that count, and that the counts add up to one for each strike after the first. That the page records what the wind plays, and draws those arrows, is only tested, against the tones that reach the speaker.
+- *Proved:* The wind's strikes are exactly the fresh collisions, in order: when two parts newly touch fast enough to hear, each tube of the two is struck once. That pair is then silent until it has been more than 2 mm apart. Whenever a frame moves the chime, every pair is looked at.
+- *Proved:* Refitting a swinging chime with a new metal, length, hanging point or order keeps its swing, its gaps and what was touching. With more or fewer tubes, it starts from rest.
+- *Proved:* Nothing on the page rings a tube but one of those strikes or the mallet, and a frame has no more rings than strikes.
+- *Only tested:* That the parts swing and bounce sensibly, and the arithmetic that measures a gap, which the claims share with the code. That the page refits an altered chime and doesn't start it over. That each strike does reach the speaker, at its tube's pitch.
 
-**A suggested order never puts fewer of the tune's consecutive notes side by side.** This is checked on every call: the search's answer is offered only if it beats the current order. It's proved that an offered order has strictly more, and the same tubes. That it's the best of all orders is only tested, against a plain search, and so are reading the tune and hanging the order.
+**Arrow counts exactly match the recorded strikes.**
+
+- *Proved:* Each of the wind's strikes goes into the record of the order that's hanging, once and in turn, even in the frame after that order changed. Nothing else on the page adds to a record, and Clear empties only the hanging order's.
+- *Proved:* Each pair of notes that sounded in turn has an arrow with just that count, and the counts add up to one for each strike after the first.
+- *Only tested:* That the map, the table and the download show the hanging order's record, and that a record outlasts changes to the chime. These tests go by the tones that reach the speaker.
+
+**A suggested order never puts fewer of the tune's consecutive notes side by side.**
+
+- *Proved:* A suggested order has the same tubes, with strictly more of the tune's steps side by side, and no order of those tubes has more. If there's no suggestion, no order beats the current one.
+- *Proved:* Rehanging takes any order of three to eight different notes, as every suggestion is, and changes nothing for any other. It keeps the scale, the metal and each tube's hanging point, and hangs a new tube from its sweet spot. A typed note means the same tube in any order.
+- *Only tested:* Splitting the typed text into notes, and that the panel shows the suggestion and its button hangs it.
 
 It's also proved that a chime has three to eight tubes, each with its own note. Everything else is only tested, including the pitches, the ring times, the favorite phrases, and that the wind tends to go from a tube to its neighbor. No test listens to the audio itself.
+
+No proof rules out a panic, and most say nothing of a call that has one. Those about the whole page assume that its vars and tasks behave as Stet's experimental model says. A saved chime is checked at run time, as it's read, and so is a scale's octave, as it's hung.
 
 ## What the brief left open
 
 - Lengths go by semitones from G4 to G6, so a chime is always in tune. Every scale starts on C, and choosing one hangs a fresh octave of it.
 - Each hanging order has its own record, which comes back with that order. A new metal or hanging point adds to the same record.
+- A swing and a touch belong to the hook, so a tube that's rehung in mid swing takes over those of its new place.
 - When two tubes collide, both sound and are recorded, the faster one first. The mallet's taps aren't recorded. Skipped minutes are recorded and not heard.
 - The last tube hangs beside the first. A repeated note in a tune counts for no order.
 - A typed note with no octave, or with one that's out of range, means the lowest hung tube of that name.
@@ -36,6 +52,6 @@ It's also proved that a chime has three to eight tubes, each with its own note. 
 
 ## The code
 
-In site/src, rules/ has the physics and the claims, with no vars or views. state/ has what the page remembers, views/ draws it, and audio/ makes the sound.
+In site/src, rules/ has the physics and most of the claims, with no vars or views. state/ has what the page remembers, views/ draws it, and audio/ makes the sound. The claims that join them up are on `advance` in state/porch.stet, and at the top of app.stet. `stet prove --list-claims` lists them all.
 
 It uses Stet's look, icons, tabs, dialog, sortable, data_table and undo. It leaves out toasts, since Undo is always on show; tooltips, since the hints are written out where a finger can get them too; and shortcuts, since there are too few commands to need them.
