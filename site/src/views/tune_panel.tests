@@ -56,6 +56,13 @@ test "a song's missing tubes are named, and hung in one press" {
   expect hung(tab) == "C5 D5 E5 G5 A5 C6 G4 A4" and tab.count(css(".lacking")) == 0
 }
 
+test "hanging what's missing doesn't change the tune" {
+  tab = open_with_tune(each("G E G4 C", "B B4 F C"))
+  shown = tab.texts(css(".linked .note-chip"))
+  tab.click("Hang what's missing")
+  expect tab.texts(css(".linked .note-chip")) == shown and tab.count(css(".missing")) == 0
+}
+
 test "a typo, a single note and a tune of too many notes are each explained" {
   tab = open_with_tune("C la C")
   expect tab.is_visible("Skipped “la”. A note is a letter from A to G.")
