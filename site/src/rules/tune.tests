@@ -50,6 +50,25 @@ test "any tune of up to eight notes can have what's missing hung" (
   expect design.order() == order and melody.all(note => design.has(note))
 }
 
+// With so few names, a tune often has one of them both with an octave and without.
+type Letter = c | g | b
+type Octave = Int where 3 <= it <= 6
+
+test "any typed tune means the same once what's missing has been hung" (
+  words: List<(Letter, Octave?)>,
+  tubes: List<Note>,
+) {
+  text = words.map(((letter, octave)) => letter.name + (octave.map(it => "{it}") else "")).join(" ")
+  var design = Chime(:whole_tone, :brass)
+  for note in tubes {
+    if design.has(note) { design.take_down(note) } else { design.hang(note) }
+  }
+
+  tune = Tune.read(text, design.order())
+  order = tune.completed(design.order()) else panic("three names make at most seven notes")
+  expect Tune.read(text, order) == tune
+}
+
 test "every song can be read, and fits on a chime" {
   tune = Tune.read(each(Song.all).text, pentatonic)
   expect tune.skipped.is_empty() and tune.completed(pentatonic) is not none
