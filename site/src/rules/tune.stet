@@ -45,38 +45,46 @@ fn read_word(word: [u8]) -> List<Written>? {
   found
 }
 
-// A note with no octave, or with one that no tube can be cut to, means the lowest hung tube of that
-// name. If there's none, it's in the fifth octave.
-fn Written.note(self, hung: [Note]) -> Note {
-  if @octave is some(octave) and Note.of(12 * (octave + 1) + @semitone) is some(note) {
-    return note
-  }
+// It's none if there's no octave, or one that no tube can be cut to.
+fn Written.exact(self) -> Note? { Note.of(12 * ((try @octave) + 1) + @semitone) }
+
+// A note that isn't exact means the lowest hung tube of that name, or else the one in the fifth
+// octave. The tubes that the tune has `asked_for` by their octaves may be about to be hung, which
+// mustn't change it. So of those, the fifth octave's always counts, and the others never do.
+fn Written.note(self, hung: [Note], asked_for: [Note]) -> Note {
+  if @exact() is some(note) { return note }
 
   semitone = @semitone.floor_mod(12)
-  hung.filter(note => note % 12 == semitone).min() else (72 + semitone)
+  usual: Note = 72 + semitone
+  lowest = hung.filter(note => note % 12 == semitone and not asked_for.has(note)).min() else usual
+  if asked_for.has(usual) { min(lowest, usual) } else { lowest }
 }
 
 // The tune is read again after a suggestion is taken, and each note has to mean what it did.
-pub proof fn ignores_hanging_order(semitone: Int, octave: Int?, hung: [Note], rehung: [Note]) {
+pub proof fn ignores_hanging_order(
+  semitone: Int,
+  octave: Int?,
+  hung: [Note],
+  rehung: [Note],
+  asked_for: [Note],
+) {
   require -1 <= semitone <= 12, 0 <= (octave else 0) <= 9
   require is_permutation(hung, rehung)
-  claim Written { semitone, octave }.note(hung) == Written { semitone, octave }.note(rehung)
+  claim Written { semitone, octave }.note(hung, asked_for)
+    == Written { semitone, octave }.note(rehung, asked_for)
 }
 
 pub fn Tune.read(text: Str, hung: [Note]) -> Tune {
   var spaced: Text = text
   for separator in separators { spaced = spaced.replace(separator, " ") }
 
-  var tune = Tune {}
+  var written = List<Written>(), skipped = List<Text>()
   for word in spaced.words() {
-    if read_word(word) is some(written) {
-      tune.notes.extend(written.map(it => it.note(hung)))
-    } else {
-      tune.skipped.push(word)
-    }
+    if read_word(word) is some(found) { written.extend(found) } else { skipped.push(word) }
   }
 
-  tune
+  asked_for = written.filter_map(it => it.exact())
+  Tune { notes: written.map(it => it.note(hung, asked_for)), skipped }
 }
 
 // The tune's notes that have no tube, once each, from the lowest up.

@@ -18,6 +18,11 @@ test "a letter alone, or in an octave that's out of reach, is the lowest tube of
   expect Tune.read("C G C2 G9", [84, 79, 67]).notes == [84, 67, 84, 67]
 }
 
+test "a letter alone isn't a high or low tube that the tune gives an octave" {
+  expect Tune.read("G G4 C C6", [67, 79, 84]).notes == [79, 67, 72, 84]
+  expect Tune.read("G G5 C C5", [67, 79, 72, 84]).notes == [67, 79, 72, 72]
+}
+
 test "a word that isn't all notes is skipped whole" {
   expect Tune.read("C doh H é C55 D", pentatonic)
     == Tune { notes: [72, 74], skipped: ["doh", "H", "é", "C55"] }
