@@ -56,6 +56,13 @@ test "a song's missing tubes are named, and hung in one press" {
   expect hung(tab) == "C5 D5 E5 G5 A5 C6 G4 A4" and tab.count(css(".lacking")) == 0
 }
 
+test "one song's tubes don't change the next song" {
+  tab = open_with_tune("")
+  for button in ["Amazing Grace", "Hang what's missing", "Oh! Susanna"] { tab.click(button) }
+  expect tab.texts(css(".linked .note-chip")).join(" ")
+    == "C5 D5 E5 G5 G5 A5 G5 E5 C5 D5 E5 E5 D5 C5 D5"
+}
+
 test "hanging what's missing doesn't change the tune" {
   tab = open_with_tune(each("G E G4 C", "B B4 F C"))
   shown = tab.texts(css(".linked .note-chip"))
