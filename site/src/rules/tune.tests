@@ -78,3 +78,9 @@ test "every song can be read, and fits on a chime" {
   tune = Tune.read(each(Song.all).text, pentatonic)
   expect tune.skipped.is_empty() and tune.completed(pentatonic) is not none
 }
+
+test "every song has the same notes whatever is hung" (hung: List<Note>) {
+  for song in Song.all {
+    expect Tune.read(song.text, hung) == Tune.read(song.text, [])
+  }
+}
