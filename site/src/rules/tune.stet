@@ -104,7 +104,7 @@ pub fn Tune.completed(self, hung: [Note]) -> List<Note>? {
 }
 
 pub table Song  | title: Str      | text: Str {
-  amazing_grace | "Amazing Grace" | "G4 C5 E C5 E D C5 A4 G4 G4 C5 E C5 E D G5"
-  westminster   | "Westminster"   | "E C D G4 G4 D E C E D C G4 G4 D E C"
-  susanna       | "Oh! Susanna"   | "C D E G G A G E C D E E D C D"
+  amazing_grace | "Amazing Grace" | "G4 C5 E5 C5 E5 D5 C5 A4 G4 G4 C5 E5 C5 E5 D5 G5"
+  westminster   | "Westminster"   | "E5 C5 D5 G4 G4 D5 E5 C5 E5 D5 C5 G4 G4 D5 E5 C5"
+  susanna       | "Oh! Susanna"   | "C5 D5 E5 G5 G5 A5 G5 E5 C5 D5 E5 E5 D5 C5 D5"
 }
