@@ -118,6 +118,15 @@ test "the mallet can still be stopped after its tune has been erased" {
   expect heard() == ["E5"]
 }
 
+test "a song asks before it replaces someone's own tune" {
+  (answer, kept) = each(("Keep mine", "C E A G"), ("Replace it", Song.westminster.text))
+  tab = open_with_tune("C E A G")
+  tab.click("Westminster")
+  expect tab.stored(:local, "tune") == `"C E A G"`
+  tab.click(answer)
+  expect tab.value("Your tune") == kept
+}
+
 test "the tune is still there after a reload" {
   tab = open_with_tune("C E")
   tab.reload()
