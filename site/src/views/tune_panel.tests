@@ -127,6 +127,12 @@ test "a song asks before it replaces someone's own tune" {
   expect tab.value("Your tune") == kept
 }
 
+test "whichever of the panel's buttons is pressed, a typed tune is still saved" {
+  tab = open_with_tune("C E A G4")
+  tab.click(css(".designing button", text: each(tab.texts(css(".job button")))))
+  expect tab.stored(:local, "tune") == `"C E A G4"`
+}
+
 test "the tune is still there after a reload" {
   tab = open_with_tune("C E")
   tab.reload()
