@@ -12,7 +12,7 @@ Hang some tubes, fan a breeze through them, and learn which melodies their arran
 - **Hang tubes.** Pick a scale and a metal, hang three to eight tubes, and drag them into order.
 - **Cut and drill.** A tube's length sets its pitch, and its hanging point sets how long it rings. The cut list has the measurements.
 - **Watch the arrows.** They count which note follows which, and the phrases that come back most are listed under them. Skip five minutes to fill them in quickly.
-- **Favor a tune.** Type some notes, such as `C E A G`, and take the hanging order that's suggested.
+- **Favor a tune.** Type some notes, such as `C E A G`, and take the hanging order that's suggested. A sample song asks before it replaces your own tune.
 
 ## The rules that it keeps
 

@@ -1,4 +1,5 @@
 import icons { Icon }
+import widgets/dialog
 import ./audio/speaker { Speaker }
 import ./audio/synthesizer { Synthesizer }
 import ./rules/logbook { Logbook }
@@ -33,6 +34,7 @@ view Page() {
       <Designing/>
       <Listening/>
     </main>
+    <dialog.ConfirmDialog/>
   </div>
 }
 

@@ -1,5 +1,6 @@
 // Where a tune is typed, and a hanging order is suggested for it.
 import storage
+import widgets/dialog
 import ../rules/arranging { Step }
 import ../rules/chime { max_tubes }
 import ../rules/notes { Note }
@@ -35,6 +36,26 @@ pub view TunePanel() {
   }
 }
 
+// Undo is only for the chime, so it couldn't bring back a tune that someone typed.
+action try_song(song: Song) {
+  skip if running
+
+  is_their_own = not @typed.value.is_blank() and Song.all.all(it => it.text != @typed.value)
+  if is_their_own {
+    question = "Replace your tune with {song.title}?"
+    if not await dialog.confirm(
+      question,
+      accept: "Replace it",
+      decline: "Keep mine",
+      is_destructive: true,
+    ) {
+      return
+    }
+  }
+
+  @typed.set(song.text)
+}
+
 view TuneField() {
   <label>
     "Your tune"
@@ -53,7 +74,7 @@ view TuneField() {
   <div class="songs">
     "Or try"
     for song in Song.all {
-      <button class="link" on.click={@typed.set(song.text)}>{song.title}</button>
+      <button class="link" on.click={try_song(song)}>{song.title}</button>
     }
   </div>
 }
