@@ -139,3 +139,11 @@ test "the tune is still there after a reload" {
   tab.click("Favor a tune")
   expect tab.value("Your tune") == "C E"
 }
+
+test "a tab that slept through another's typing doesn't erase that tune" {
+  tab = open_porch()
+  tab.click("Favor a tune")
+  tab.store(:local, "tune", `"C E A G"`, is_heard: false)
+  if each(true, false) { tab.click("Westminster") } else { tab.press_in("Your tune", "d") }
+  expect (tab.stored(:local, "tune") else "").contains("C E A G")
+}

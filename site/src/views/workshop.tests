@@ -1,3 +1,4 @@
+import json
 import test_tabs { css, open_blank_tab, open_tab, wait }
 import ../audio/speaker { Speaker }
 import ../helpers { SilentSpeaker, heard, hung, open_porch, play_for }
@@ -69,6 +70,16 @@ test "the chime outlasts a reload, and Undo can't erase another tab's change" {
   expect hung(tab) == "C5 G5 A5 C6" and tab.is_disabled("Undo")
   tab.reload()
   expect hung(tab) == "C5 G5 A5 C6"
+}
+
+test "a tab that slept through another's change builds on it" {
+  tab = open_porch()
+  tab.click("Brass")
+  elsewhere = json.encode(Chime(:blues, :steel))
+  tab.store(:local, "chime", elsewhere, is_heard: false)
+  tab.click(each("Copper", "Undo"))
+  tab.reload()
+  expect hung(tab) == "C5 E♭5 F5 F♯5 G5 B♭5 C6"
 }
 
 test "the page works when what was saved is damaged, and nothing more can be" {
