@@ -21,6 +21,8 @@ pub fn change(alter: fn(edit Chime)) {
 
 // All the changes that come before `end_slide` are one step to undo.
 pub fn slide(alter: fn(edit Chime)) {
+  // A tab that was asleep hasn't heard what the others saved.
+  @saved.read_again()
   var next = copy @current
   alter(edit next)
   if next == @current { return }
@@ -33,6 +35,7 @@ pub fn end_slide() { @is_sliding = false }
 
 pub fn undo_change() {
   end_slide()
+  @saved.read_again()
   var earlier = copy @current
   if @history.undo(edit earlier) { @saved.set(earlier) }
 }

@@ -40,6 +40,8 @@ pub view TunePanel() {
 action try_song(song: Song) {
   skip if running
 
+  // A tab that was asleep hasn't heard what the others saved.
+  @typed.read_again()
   is_their_own = not @typed.value.is_blank() and Song.all.all(it => it.text != @typed.value)
   if is_their_own {
     question = "Replace your tune with {song.title}?"
@@ -67,6 +69,7 @@ view TuneField() {
       autocapitalize="off"
       placeholder="C E A G E C"
       value={@typed.value}
+      on.focus={@typed.read_again()}
       on.input={@typed.set(value)}
     ></textarea>
     <small>"Type letters, such as E, F# or Bb, or add an octave: C6."</small>
