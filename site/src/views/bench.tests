@@ -56,6 +56,20 @@ test "one Undo takes back a whole drag of a slider" {
   expect hung(tab) == "C5 D5 E5 G5 A5 C6" and tab.is_disabled("Undo")
 }
 
+// The browser sends no change event for such a drag.
+test "a slider that's dragged back to where it was leaves nothing to undo" {
+  tab = open_bench()
+  tab.point_at("Length", 200.0, 8.0)
+  tab.pointer_down()
+  tab.pointer_up()
+  expect tab.is_enabled("Undo")
+  tab.pointer_down()
+  for x in [80.0, 200.0] { tab.point_at("Length", x, 8.0) }
+  tab.pointer_up()
+  tab.click("Undo")
+  expect hung(tab) == "C5 D5 E5 G5 A5 C6" and tab.is_disabled("Undo")
+}
+
 test "if Undo takes away the tube on the bench, the first takes its place" {
   tab = open_porch()
   tab.click("Hang G4")
