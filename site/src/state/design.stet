@@ -4,14 +4,21 @@ import extra/undo
 import ../rules/chime { Chime }
 
 var history = undo.History<Chime>.new()
-var is_sliding = false
+
+// The chime from before the slide that's going on. A slide that comes back to it is no change.
+var before_slide: Chime? = none
 
 live saved =
-  storage.slot("chime", Chime(:major_pentatonic, :aluminum), on.outside_change: @history.clear())
+  storage.slot("chime", Chime(:major_pentatonic, :aluminum), on.outside_change: forget_changes())
 
 pub live current = @saved.value
 pub live order = @current.order()
-pub live can_undo = @history.can_undo()
+pub live can_undo = @history.can_undo() or (@before_slide is some(start) and start != @current)
+
+fn forget_changes() {
+  @history.clear()
+  @before_slide = none
+}
 
 pub fn change(alter: fn(edit Chime)) {
   end_slide()
@@ -26,12 +33,13 @@ pub fn slide(alter: fn(edit Chime)) {
   var next = copy @current
   alter(edit next)
   if next == @current { return }
-  if not @is_sliding { @history.record(@current) }
-  @is_sliding = true
+  if @before_slide is none { @before_slide = @current }
   @saved.set(next)
 }
 
-pub fn end_slide() { @is_sliding = false }
+pub fn end_slide() {
+  if @before_slide.take() is some(start) and start != @current { @history.record(start) }
+}
 
 pub fn undo_change() {
   end_slide()
