@@ -19,3 +19,11 @@ test "fanning back the other way turns the gust round, and builds it up" {
   for _ in 0..8 { wind.fan(Vector { x: -0.125 }) }
   expect wind.blowing() == Vector { x: -2.0 }
 }
+
+test "a gentle sweep to the left blows left, a minute after one to the right" {
+  var wind = Wind { breeze: :still }
+  wind.fan(Vector { x: 1.0 })
+  wind.advance(60.0)
+  for _ in 0..5 { wind.fan(Vector { x: -0.05 }) }
+  expect wind.blowing().x.to_fixed(2) == "-0.25"
+}
