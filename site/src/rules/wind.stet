@@ -28,7 +28,9 @@ pub fn Wind.fan(edit self, push: Vector) {
 
 pub fn Wind.advance(edit self, seconds: F64) {
   @seconds += seconds
-  @gust = @gust * (-seconds / gust_seconds).exp()
+  fade = (-seconds / gust_seconds).exp()
+  @gust = @gust * fade
+  @sweep = @sweep * fade
 }
 
 // The waves here have unrelated periods, so the breeze doesn't settle into a pattern. It comes from
