@@ -31,6 +31,15 @@ test "a first gust turns the sound on, plays the tubes' pitches, and ends in sil
   expect Speaker.play.calls.size == pitches.size
 }
 
+// A browser may have suspended the sound meanwhile, and only `turn_on` brings it back.
+test "a gust or a tap wakes the speaker, even if the sound was on already" {
+  tab = open_porch()
+  tab.click("Turn sound on")
+  tab.click("Cut and drill")
+  tab.click(each("Gust", "Tap it"))
+  expect Speaker.turn_on.calls.size == 2
+}
+
 test "a browser that has no sound says so" {
   Speaker.turn_on.answer_next(false)
   tab = open_porch()
