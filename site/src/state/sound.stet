@@ -35,6 +35,12 @@ pub fn toggle() {
 
 // Call this from a click that asks to hear something. It never overrules someone who chose quiet.
 pub fn wake() {
+  claim if old @switch == :off { @switch == :off and Speaker.turn_on never called }
+
+  // A browser can suspend the sound at any time, so it's only known to be on if it has just said
+  // so.
+  claim if @switch == :on { Speaker.turn_on returned true }
+
   if @switch == :untouched { turn_on() }
 }
 
@@ -68,6 +74,7 @@ pub fn ring(note: Note, speed: F64, is_by_mallet: Bool = false) {
 // A mallet's tap says nothing about what the wind favors, so it isn't recorded.
 pub fn tap(note: Note) {
   claim before ring(tapped, _, is_by_mallet) { tapped == note and is_by_mallet }
+  claim before Speaker.play(_) { Speaker.turn_on returned true }
 
   wake()
   ring(note, 250.0, is_by_mallet: true)
