@@ -41,7 +41,7 @@ pub fn wake() {
   // so.
   claim if @switch == :on { Speaker.turn_on returned true }
 
-  if @switch == :untouched { turn_on() }
+  if @switch is :untouched | :on { turn_on() }
 }
 
 pub fn set_wind(strength: F64) {
