@@ -1,4 +1,4 @@
-import test_tabs { BrowserTab, css, wait }
+import test_tabs { BoundingBox, BrowserTab, css, wait }
 import ../audio/speaker { Speaker }
 import ../helpers { SilentSpeaker, heard, heard_pairs, open_porch, play_for }
 import ../rules/vector { Vector }
@@ -48,6 +48,42 @@ test "picking a tube shows just its arrows, each with its number, until it's pic
   expect expected > 1 and tab.count(css(".arrow")) == expected
   tab.press_in("Only arrows from E5", "enter")
   expect tab.count(css(".arrow")) == heard_pairs().size
+}
+
+fn is_under_disc(box: BoundingBox, disc: BoundingBox) -> Bool {
+  radius = disc.width / 2.0
+  (x, y) = (disc.x + radius, disc.y + radius)
+  (x.clamp(box.x, box.x + box.width) - x).hypot(y.clamp(box.y, box.y + box.height) - y) < radius
+}
+
+// The counts on the map that a tube or another count lies over.
+fn covered_counts(tab: BrowserTab) -> List<Text> {
+  boxes = tab.bounding_boxes(css(".arrow text"))
+  discs = tab.bounding_boxes(css(".map .disc"))
+  var covered = List<Text>()
+  for at, count in tab.texts(css(".arrow text")) {
+    box = boxes[at]
+    if discs.any(disc => is_under_disc(box, disc))
+        or boxes.count(other => other.overlaps(box)) > 1 {
+      covered.push(count)
+    }
+  }
+
+  covered
+}
+
+fn skip(tab: BrowserTab) {
+  tab.click("Skip 5 minutes")
+  wait(11s)
+}
+
+test "the count from D5 to F5 isn't under the E5 that hangs between them" {
+  set_time_limit(120s)
+  tab = open_porch()
+  tab.type("Scale", "Major")
+  skip(tab)
+  tab.click("Only arrows from D5")
+  expect covered_counts(tab) == []
 }
 
 test "skipping ahead records five minutes in silence, even from still air, and Clear forgets them" {
