@@ -86,6 +86,20 @@ test "the count from D5 to F5 isn't under the E5 that hangs between them" {
   expect covered_counts(tab) == []
 }
 
+test "with any number of tubes, and any of them picked, every count that's drawn is in the clear" {
+  set_time_limit(300s)
+  tab = open_porch()
+  tab.type("Scale", "Major")
+  for name in ["D5", "F5", "A5", "B5", "C6"][..each(0..=5)] { tab.click("Hang {name}") }
+  tab.click("Brisk")
+  skip(tab)
+  expect covered_counts(tab) == []
+  for name in tab.texts(css(".map .note text")) {
+    tab.click("Only arrows from {name}")
+    expect covered_counts(tab) == [] and tab.count(css(".arrow text")) == tab.count(css(".arrow"))
+  }
+}
+
 test "skipping ahead records five minutes in silence, even from still air, and Clear forgets them" {
   tab = open_porch()
   tab.click("Turn sound on")
