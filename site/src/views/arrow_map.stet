@@ -7,6 +7,7 @@ import ../state/porch
 import ../state/recording
 import ../state/sound
 import ./arrow_shapes { note_radius, ring_radius }
+import ./count_spots
 import ./note_colors { hue }
 
 fn center_of(note: Note) -> Vector? {
@@ -20,15 +21,16 @@ pub view ArrowMap() {
   live singled_out = design.order.first_where(note => note == @picked)
   live shown = recording.arrows.filter(arrow => @singled_out is none or arrow.from == @singled_out)
   live most = @shown.first()?.count else 1
+  live spots = count_spots.place(@shown[..min(@shown.size, 2 * design.order.size)], design.order)
 
   <svg class="map" viewBox="-175 -168 350 336" role="group" aria-label="The chime from above">
     <Striker/>
     // The rare arrows are drawn first and without numbers, so that the frequent ones stand out.
-    for rank, arrow in reverse @shown key (arrow.from, arrow.to) {
+    for arrow in reverse @shown key (arrow.from, arrow.to) {
       <ArrowPicture
         arrow={arrow}
         weight={F64(arrow.count) / F64(max(@most, 2))}
-        has_number={rank < 2 * design.order.size}
+        count_at={@spots.get(arrow)}
       />
     }
     for note in design.order {
@@ -48,7 +50,7 @@ view Striker() {
 }
 
 // `weight` is from 0 to 1.
-view ArrowPicture(arrow: Arrow, weight: F64, has_number: Bool) {
+view ArrowPicture(arrow: Arrow, weight: F64, count_at: Vector?) {
   from = center_of(arrow.from) else return
   to = center_of(arrow.to) else return
   width = 0.8 + 5.2 * weight
@@ -64,8 +66,8 @@ view ArrowPicture(arrow: Arrow, weight: F64, has_number: Bool) {
       <path d={shape.shaft} stroke-width={width}/>
       <polygon points={shape.head}/>
     </g>
-    if has_number {
-      <text x={shape.label.x} y={shape.label.y}>"{arrow.count}"</text>
+    if count_at is some(spot) {
+      <text x={spot.x} y={spot.y}>"{arrow.count}"</text>
     }
   </g>
 }

@@ -7,8 +7,8 @@ pub const note_radius = 19.0
 
 pub fn center_of(place: Int, count: Int) -> Vector { rig.toward_place(place, count) * ring_radius }
 
-// `shaft` is an SVG path, `head` is a polygon's points, and `label` is where the count goes.
-pub data Shape { shaft: Text, head: Text, label: Vector }
+// `shaft` is an SVG path, and `head` is a polygon's points.
+pub data Shape { shaft: Text, head: Text, middle: Vector }
 
 pub fn shape(from: Vector, to: Vector, width: F64) -> Shape {
   (leaving, arriving) = if from == to { loop_guides(from) } else { bow_guides(from, to) }
@@ -20,7 +20,7 @@ pub fn shape(from: Vector, to: Vector, width: F64) -> Shape {
   Shape {
     shaft: "M{point(start)} C{point(leaving)} {point(arriving)} {point(neck)}",
     head: "{point(tip)} {point(neck + barb)} {point(neck - barb)}",
-    label: (start + (leaving + arriving) * 3.0 + neck) / 8.0,
+    middle: (start + (leaving + arriving) * 3.0 + neck) / 8.0,
   }
 }
 
