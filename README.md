@@ -19,9 +19,9 @@ Hang some tubes, fan a breeze through them, and learn which melodies their arran
 **A tube sounds only on a fresh collision.** The one other thing that can hit a tube is the mallet, which you see when you work on a tube or press Play.
 
 - *Proved:* The wind's strikes are exactly the fresh collisions, in order: when two parts newly touch fast enough to hear, each tube of the two is struck once. That pair is then silent until it has been more than 2 mm apart. Whenever a frame moves the chime, every pair is looked at.
-- *Proved:* Refitting a swinging chime with a new metal, length, hanging point or order keeps its swing, its gaps and what was touching. With more or fewer tubes, it starts from rest.
-- *Proved:* Nothing on the page rings a tube but one of those strikes or the mallet, and a frame has no more rings than strikes.
-- *Only tested:* That the parts swing and bounce sensibly, and the arithmetic that measures a gap, which the claims share with the code. That the page refits an altered chime and doesn't start it over. That each strike does reach the speaker, at its tube's pitch.
+- *Proved:* Refitting a swinging chime with a new metal, length, hanging point or order keeps its swing, its gaps and what was touching. With more or fewer tubes, it starts from rest. Otherwise a frame plays on from the contacts that it finds, even if the chime has just been altered.
+- *Proved:* Nothing on the page rings a tube but one of those strikes or the mallet. Unless its minutes are being skipped, each strike rings once and in turn. A ring sends the speaker one tone, which is that tube's, if the sound is on and the tube is hung.
+- *Only tested:* That the parts swing and bounce sensibly, and the arithmetic that measures a gap, which the claims share with the code. That nothing starts the chime over between one frame and the next. That a tube's tone has the right pitch.
 
 **Arrow counts exactly match the recorded strikes.**
 

@@ -1,7 +1,7 @@
 // The wind and the swinging chime, moved on a frame at a time.
 import math { tau }
 import ../rules/logbook { Logbook }
-import ../rules/motion { Motion }
+import ../rules/motion { Motion, Strike }
 import ../rules/rig { Rig }
 import ../rules/vector { Vector, heading }
 import ../rules/wind { Breeze, Wind }
@@ -50,6 +50,12 @@ fn advance(hanging: Rig, seconds: F64) {
   claim before Motion.run(played, _, _) { played.rig.order() == hanging.order() }
   claim Motion.run.calls.size == 1
 
+  // What was touching in the last frame still is, or a resting contact would sound again.
+  claim before Motion.run(played, _, _) {
+    hanging.tubes.size != old @swinging.rig.tubes.size
+      or identical(played.history, old @swinging.history)
+  }
+
   // Its strikes all go into that order's record, once, and nothing else does.
   claim after Motion.run returned played { played.is_empty() or Logbook.add called }
   claim Logbook.add.calls.size <= 1 and Logbook.clear never called
@@ -62,25 +68,32 @@ fn advance(hanging: Rig, seconds: F64) {
     every strike in recorded { order.has(strike.note) }
   }
 
-  // Nothing rings but one of those strikes, and there are no more rings than strikes.
+  // Nothing rings but the next of those strikes, so none can ring twice.
   claim before sound.ring(note, speed, _) {
     last Motion.run returned played
-      and any strike in played { strike.note == note and identical(strike.speed, speed) }
+      and sound.ring.calls.size < played.size
+      and identical(played[sound.ring.calls.size], Strike { note, speed })
   }
 
-  claim before sound.ring(_, _, _) {
-    last Motion.run returned played and sound.ring.calls.size < played.size
+  // They all ring, unless the minutes are being skipped.
+  claim after Motion.run returned played {
+    sound.ring.calls.size == if old @is_skipping { 0 } else { played.size }
   }
 
+  is_heard = not @is_skipping
   if @swinging.rig != hanging { @swinging.refit(hanging) }
 
   // The breeze drops while the mallet plays, so that its melody can be heard.
-  @air.breeze = if sound.play.running and not @is_skipping { :still } else { @breeze }
+  @air.breeze = if sound.play.running and is_heard { :still } else { @breeze }
   @elapsed += seconds
   strikes = @swinging.run(edit @air, until: @elapsed)
   recording.add(hanging.order(), strikes)
-  for strike in strikes {
-    if not @is_skipping { sound.ring(strike.note, strike.speed) }
+  if is_heard {
+    for at, strike in strikes {
+      invariant sound.ring.calls.size == at
+
+      sound.ring(strike.note, strike.speed)
+    }
   }
 
   sound.set_wind(@air.blowing().length())

@@ -50,7 +50,14 @@ pub fn set_wind(strength: F64) {
 
 // Rings a tube that has been hit at this many millimeters a second.
 pub fn ring(note: Note, speed: F64, is_by_mallet: Bool = false) {
+  spec hanging = old design.current
   claim Speaker.play.calls.size <= 1
+  claim Speaker.play.calls.size == if old @switch == :on and hanging.has(note) { 1 } else { 0 }
+  claim before Speaker.play(tone) {
+    any tube in hanging.tubes {
+      tube.note == note and identical(tone.partials, tube.partials(hanging.metal))
+    }
+  }
 
   chime = design.current
   place = chime.place_of(note) else return
