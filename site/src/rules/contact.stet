@@ -2,10 +2,10 @@
 
 // Two things that have touched must get more than this many millimeters apart before they can sound
 // again. Without the margin, the jitter of a resting contact would count as many collisions.
-pub const parting_gap = 2.0
+const parting_gap = 2.0
 
 // A touch that's slower than this, in millimeters a second, is silent.
-pub const softest_strike = 12.0
+const softest_strike = 12.0
 
 // What's remembered about one pair of things.
 pub type Contact { pub readonly is_touching: Bool }

@@ -1,8 +1,11 @@
 // What a whole chime should sound, given every gap that has been measured between its parts. The
 // motion is proved against this, and none of it runs.
-import ./contact { parting_gap, softest_strike }
 import ./motion { Strike }
 import ./notes { Note }
+
+// These don't come from the code, so that a slip in its limits can't change what's proved.
+const parting_gap = 2.0
+const softest_strike = 12.0
 
 // One look at the parts `a` and `b`, where the striker is 0 and the tubes count from 1. `faster`
 // and `slower` are those two parts' notes, and the striker has none.
