@@ -25,7 +25,7 @@ Hang some tubes, fan a breeze through them, and learn which melodies their arran
 
 **Arrow counts exactly match the recorded strikes.**
 
-- *Proved:* Each of the wind's strikes goes into the record of the order that's hanging, once and in turn, even in the frame after that order changed. Nothing else on the page adds to a record, and Clear empties only the hanging order's.
+- *Proved:* Each of the wind's strikes goes into the record of the order that's hanging, once and in turn, even in the frame after that order changed. Nothing else on the page adds to a record. Only the Clear button asks for one to be cleared, and it empties just the hanging order's.
 - *Proved:* Each pair of notes that sounded in turn has an arrow with just that count, and the counts add up to one for each strike after the first.
 - *Only tested:* That the map, the table and the download show the hanging order's record, and that a record outlasts changes to the chime. These tests go by the tones that reach the speaker.
 

@@ -8,7 +8,7 @@ import ./rules/record { Record }
 import ./state/porch
 import ./state/sound
 import ./views/designing { Designing }
-import ./views/listening { Listening }
+import ./views/listening { ClearButton, Listening }
 import ./views/stage { Stage }
 
 with Speaker = Synthesizer {}
@@ -17,6 +17,9 @@ with Speaker = Synthesizer {}
 claim never uses Motion.run except [porch.advance]
 claim never uses Logbook.add except [porch.advance]
 claim never uses Record.add except [Logbook.add]
+
+// Only the Clear button clears a record.
+claim never uses Logbook.clear except [ClearButton]
 
 // Only the wind and the mallet sound a tube.
 claim never uses sound.ring except [porch.advance, sound.tap]

@@ -26,16 +26,20 @@ pub view Listening() {
         <Icon name={icons.fast_forward}/>
         "Skip 5 minutes"
       </button>
-      <button
-        class="small ghost"
-        disabled={recording.current.strikes.is_empty()}
-        on.click={recording.clear()}
-      >
-        "Clear"
-      </button>
+      <ClearButton/>
     </div>
     <Favorites/>
   </section>
+}
+
+pub view ClearButton() {
+  <button
+    class="small ghost"
+    disabled={recording.current.strikes.is_empty()}
+    on.click={recording.clear()}
+  >
+    "Clear"
+  </button>
 }
 
 view LatestStrikes() {
