@@ -90,3 +90,15 @@ test "the page works when what was saved is damaged, and nothing more can be" {
   tab.click("Hang G4")
   expect hung(tab) == "C5 D5 E5 G5 A5 C6 G4"
 }
+
+test "changes that can't be saved still build on each other, and can be undone" {
+  tab = open_porch()
+  tab.click("Hang D5")
+  tab.set_storage_full(true)
+  for button in ["Hang G4", "Hang A4", "Hang E5", "Undo", "Favor a tune"] { tab.click(button) }
+  expect hung(tab) == "C5 E5 G5 A5 C6 G4 A4"
+
+  tab.type("Your tune", "C E")
+  for target in ["Westminster", "Keep mine", "Your tune"] { tab.click(target) }
+  expect tab.value("Your tune") == "C E"
+}
