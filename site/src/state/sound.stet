@@ -37,8 +37,7 @@ pub fn toggle() {
 pub fn wake() {
   claim if old @switch == :off { @switch == :off and Speaker.turn_on never called }
 
-  // A browser can suspend the sound at any time, so it's only known to be on if it has just said
-  // so.
+  // A browser can suspend the sound at any time, so it has to be asked again.
   claim if @switch == :on { Speaker.turn_on returned true }
 
   if @switch is :untouched | :on { turn_on() }

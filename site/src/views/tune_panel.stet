@@ -43,19 +43,12 @@ action try_song(song: Song) {
   // A tab that was asleep hasn't heard what the others saved.
   @typed.read_again()
   is_their_own = not @typed.value.is_blank() and Song.all.all(it => it.text != @typed.value)
-  if is_their_own {
-    question = "Replace your tune with {song.title}?"
-    if not await dialog.confirm(
-      question,
-      accept: "Replace it",
-      decline: "Keep mine",
-      is_destructive: true,
-    ) {
-      return
-    }
-  }
+  if not is_their_own or await may_replace_with(song) { @typed.set(song.text) }
+}
 
-  @typed.set(song.text)
+fn may_replace_with(song: Song) -> Bool {
+  question = "Replace your tune with {song.title}?"
+  await dialog.confirm(question, accept: "Replace it", decline: "Keep mine", is_destructive: true)
 }
 
 view TuneField() {
