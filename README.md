@@ -18,24 +18,24 @@ Hang some tubes, fan a breeze through them, and learn which melodies their arran
 
 **A tube sounds only on a fresh collision.** The one other thing that can hit a tube is the mallet, which you see when you work on a tube or press Play.
 
-- *Proved:* The wind's strikes are exactly the fresh collisions, in order: when two parts newly touch fast enough to hear, each tube of the two is struck once. That pair is then silent until it has been more than 2 mm apart. Whenever a frame moves the chime, every pair is looked at.
+- *Proved:* The wind's strikes are exactly the fresh collisions, in order: when two parts newly touch at 12 mm a second or more, each tube of the two is struck once. That pair is then silent until it has been more than 2 mm apart. Whenever a frame moves the chime, every pair is looked at.
 - *Proved:* Refitting a swinging chime with a new metal, length, hanging point or order keeps its swing, its gaps and what was touching. With more or fewer tubes, it starts from rest. Otherwise a frame plays on from the contacts that it finds, even if the chime has just been altered.
 - *Proved:* Nothing on the page rings a tube but one of those strikes or the mallet. Unless its minutes are being skipped, each strike rings once and in turn. A ring sends the speaker one tone, which is that tube's, if the sound is on and the tube is hung.
-- *Only tested:* That the parts swing and bounce sensibly, and the arithmetic that measures a gap, which the claims share with the code. That nothing starts the chime over between one frame and the next. That a tube's tone has the right pitch.
+- *Only tested:* That the parts swing and bounce sensibly, and the arithmetic that measures a gap, which the claims share with the code. That nothing starts the chime over between one frame and the next. That a tube's tone has the right pitch, and that the mallet plays only when it's asked to.
 
 **Arrow counts exactly match the recorded strikes.**
 
 - *Proved:* Each of the wind's strikes goes into the record of the order that's hanging, once and in turn, even in the frame after that order changed. Nothing else on the page adds to a record. Only the Clear button asks for one to be cleared, and it empties just the hanging order's.
 - *Proved:* Each pair of notes that sounded in turn has an arrow with just that count, and the counts add up to one for each strike after the first.
-- *Only tested:* That the map, the table and the download show the hanging order's record, and that a record outlasts changes to the chime. These tests go by the tones that reach the speaker.
+- *Only tested:* That the map, the table and the download show the hanging order's record, and that a record outlasts changes to the chime. These tests go by the tones that reach the speaker. That no count on the map is under a tube or another count.
 
 **A suggested order never puts fewer of the tune's consecutive notes side by side.**
 
 - *Proved:* A suggested order has the same tubes, with strictly more of the tune's steps side by side, and no order of those tubes has more. If there's no suggestion, no order beats the current one.
 - *Proved:* Rehanging takes any order of three to eight different notes, as every suggestion is, and changes nothing for any other. It keeps the scale, the metal and each tube's hanging point, and hangs a new tube from its sweet spot. A typed note means the same tube in any order.
-- *Only tested:* Splitting the typed text into notes, and that the panel shows the suggestion and its button hangs it.
+- *Only tested:* Splitting the typed text into notes, that hanging what's missing doesn't change them, and that the panel shows the suggestion and its button hangs it.
 
-It's also proved that a chime has three to eight tubes, each with its own note. Everything else is only tested, including the pitches, the ring times, the favorite phrases, and that the wind tends to go from a tube to its neighbor. No test listens to the audio itself.
+It's also proved that a chime has three to eight tubes, each with its own note, and that the mallet wakes the speaker before it sounds. Everything else is only tested, including the pitches, the ring times, the favorite phrases, and that the wind tends to go from a tube to its neighbor. No test listens to the audio itself.
 
 No proof rules out a panic, and most say nothing of a call that has one. Those about the whole page assume that its vars and tasks behave as Stet's experimental model says. A saved chime is checked at run time, as it's read, and so is a scale's octave, as it's hung.
 
@@ -48,8 +48,10 @@ No proof rules out a panic, and most say nothing of a call that has one. Those a
 - The map numbers its most frequent arrows, where there's room clear of the tubes and the other numbers. Pick a tube, or open All counts, for the rest.
 - The last tube hangs beside the first. A repeated note in a tune counts for no order.
 - A typed note with no octave, or with one that's out of range, means the lowest hung tube of that name, or else the one in the fifth octave. Of the tubes that the tune names with an octave, the fifth octave's counts as hung and the others don't. So `G G4` is two notes, both before and after what's missing is hung.
-- The chime and the tune are kept in the browser. The records and Undo last until a reload.
-- A tube is an ideal thin beam, and each metal's ring time and brightness are guesses, so a real chime will need trimming by ear. The picture spreads the tubes out to show the striker.
+- A tune has at most 400 characters, and a longer paste is cut short. A small b straight after a letter is a flat, so `gab` is G A♭, and `GAB` is three notes.
+- If the hooks run out, "Hang what's missing" takes down tubes that the tune doesn't use, the last first.
+- The chime and the tune are kept in the browser. The records and Undo last until a reload, and Undo doesn't take back Clear.
+- A tube is an ideal thin beam, and each metal's ring time and brightness are guesses, so a real chime will need trimming by ear. A tube's length doesn't change how long it rings. The picture spreads the tubes out to show the striker.
 
 ## The code
 
