@@ -9,10 +9,20 @@ Hang some tubes, fan a breeze through them, and learn which melodies their arran
 ## Using it
 
 - **Fan it.** Turn the sound on, and sweep the pointer or a finger across the porch, or press Gust.
-- **Hang tubes.** Pick a scale and a metal, hang three to eight tubes, and drag them into order.
+- **Hang tubes.** Pick a scale, a key and a metal, hang three to eight tubes, and drag them into order.
 - **Cut and drill.** A tube's length sets its pitch, and its hanging point sets how long it rings. The cut list has the measurements.
 - **Watch the arrows.** They count which note follows which, and the phrases that come back most are listed under them. Skip five minutes to fill them in quickly.
 - **Favor a tune.** Type some notes, such as `C E A G`, and take the hanging order that's suggested. A sample song asks before it replaces your own tune.
+- **Move the tune.** Lower and Higher shift it by a semitone, and the page offers the shift that fits your tubes best.
+
+## Keys and shifts
+
+- Choosing a key moves every tube alike, by the smallest move that reaches the key and stays within G4 to G6, downward on a tie. A key that no such move reaches can't be chosen. The order, the metal and the hanging points stay, and it's one step to undo.
+- Choosing a scale keeps the key, and hangs a fresh octave from the key's note between G4 and F♯5. The rack stocks the scale in that key.
+- A tune can be shifted by up to 36 semitones either way, and its text never changes. A note with an octave is that pitch plus the shift. One without has its name shifted, and then finds its tube as if the shifted tune had been typed.
+- A note outside G4 to G6 is out of reach. It's shown by its true name, it's silent in Play, and its steps count but are never side by side. "Hang what's missing" isn't offered while there is one.
+- The best shift puts every note within reach, and leaves the fewest different notes without a tube. Ties go to whole octaves, zero included, then to the shift nearest zero, then upward. It's offered if the present shift has a note out of reach, or leaves more notes without a tube.
+- The key is kept with the chime, and the shift with the tune. Those saved before there were keys open in C, with no shift. Emptying the text or taking a song returns the shift to zero. Other edits, changes to the chime and Undo leave it.
 
 ## The rules that it keeps
 
@@ -41,15 +51,15 @@ No proof rules out a panic, and most say nothing of a call that has one. Those a
 
 ## What the brief left open
 
-- Lengths go by semitones from G4 to G6, so a chime is always in tune. Every scale starts on C, and choosing one hangs a fresh octave of it.
+- Lengths go by semitones from G4 to G6, so a chime is always in tune.
 - Each hanging order has its own record, which comes back with that order. A new metal or hanging point adds to the same record.
 - A swing and a touch belong to the hook, so a tube that's rehung in mid swing takes over those of its new place.
 - When two tubes collide, both sound and are recorded, the faster one first. The mallet's taps aren't recorded. Skipped minutes are recorded and not heard.
 - The map numbers its most frequent arrows, where there's room clear of the tubes and the other numbers. Pick a tube, or open All counts, for the rest.
 - The last tube hangs beside the first. A repeated note in a tune counts for no order.
-- A typed note with no octave, or with one that's out of range, means the lowest hung tube of that name, or else the one in the fifth octave. Of the tubes that the tune names with an octave, the fifth octave's counts as hung and the others don't. So `G G4` is two notes, both before and after what's missing is hung.
+- A typed note with no octave means the lowest hung tube of that name, or else the one in the fifth octave. Of the tubes that the tune names with an octave, the fifth octave's counts as hung and the others don't. So `G G4` is two notes, both before and after what's missing is hung.
 - A tune has at most 400 characters, and a longer paste is cut short. A small b straight after a letter is a flat, so `gab` is G A♭, and `GAB` is three notes.
-- If the hooks run out, "Hang what's missing" takes down tubes that the tune doesn't use, the last first.
+- If the hooks run out, "Hang what's missing" takes down tubes that the tune doesn't use, the last first. It names them before it's pressed.
 - The chime and the tune are kept in the browser. The records and Undo last until a reload, and Undo doesn't take back Clear.
 - A tube is an ideal thin beam, and each metal's ring time and brightness are guesses, so a real chime will need trimming by ear. A tube's length doesn't change how long it rings. The picture spreads the tubes out to show the striker.
 
