@@ -1,6 +1,6 @@
 // A design for a wind chime, and the changes that someone can make to it.
 import json { Json }
-import ./notes { Note, Scale }
+import ./notes { Key, Note, Scale }
 import ./tubes { HangingPoint, Metal, Tube, sweet_spot }
 
 pub const min_tubes = 3
@@ -9,6 +9,7 @@ pub const max_tubes = 8
 // The tubes are listed clockwise around the striker, so the last hangs beside the first.
 pub type Chime {
   pub readonly scale: Scale,
+  pub readonly key: Key = 0,  // A chime that was saved without one is in C.
   pub readonly metal: Metal,
   pub readonly tubes: List<Tube>,
 }
@@ -38,10 +39,10 @@ fn can_hang(tubes: [Tube]) -> Bool {
 }
 
 // One octave of the scale, hung in rising order.
-pub fn Chime.new(scale: Scale, metal: Metal) -> Chime {
-  octave = scale.octave().map(note => Tube { note })
+pub fn Chime.new(scale: Scale, metal: Metal, key: Key = 0) -> Chime {
+  octave = scale.octave(key).map(note => Tube { note })
   if not can_hang(octave) { panic("a scale's octave doesn't fit on a chime") }
-  Chime { scale, metal, tubes: octave }
+  Chime { scale, key, metal, tubes: octave }
 }
 
 // Whether some chime could have these notes, in this order.
@@ -67,6 +68,13 @@ pub fn Chime.has(self, note: Note) -> Bool { @tubes.any(tube => tube.note == not
 pub fn Chime.is_full(self) -> Bool { @tubes.size == max_tubes }
 
 pub fn Chime.is_bare(self) -> Bool { @tubes.size == min_tubes }
+
+// Hangs a fresh octave of the scale.
+pub fn Chime.set_scale(edit self, scale: Scale) {
+  claim @scale == scale and @key == old @key and @metal == old @metal
+
+  self = Chime(scale, @metal, key: @key)
+}
 
 // The tubes keep their notes, so their lengths change.
 pub fn Chime.set_metal(edit self, metal: Metal) { @metal = metal }
@@ -97,7 +105,7 @@ pub fn Chime.move_cord(edit self, note: Note, hanging_point: HangingPoint) {
 // its hanging point.
 pub fn Chime.rehang(edit self, order: [Note]) {
   claim if is_hangable(order) { @order() == order } else { identical(self, old self) }
-  claim @scale == old @scale and @metal == old @metal
+  claim @scale == old @scale and @key == old @key and @metal == old @metal
 
   // No tube that stays is drilled again, and a new one hangs from its sweet spot.
   claim every tube in @tubes {

@@ -2,9 +2,9 @@ import json
 
 fn pentatonic() -> Chime { Chime(:major_pentatonic, :brass) }
 
-test "every scale makes a chime" {
-  scale = each(Scale.all)
-  expect Chime(scale, :steel).order() == scale.octave()
+test "every scale makes a chime, in every key" {
+  (scale, key) = (each(Scale.all), each(notes.keys))
+  expect Chime(scale, :steel, key: key).order() == scale.octave(key)
 }
 
 test "tubes are hung once each, until there are eight" {
@@ -47,4 +47,9 @@ test "a saved chime reads back, unless it has been given two tubes of one note" 
   saved = json.encode(pentatonic())
   expect json.try_decode<Chime>(saved) == pentatonic()
   expect json.try_decode<Chime>(saved.replace("74", "72")) is none
+}
+
+test "a chime's key is saved with it" {
+  chime = Chime(:blues, :brass, key: each(notes.keys))
+  expect json.try_decode<Chime>(json.encode(chime)) == chime
 }

@@ -182,7 +182,7 @@ test "an altered chime swings with its new weights and cords" {
 
 test "with more or fewer tubes a swinging chime starts from rest, with nothing touching" {
   var design = Chime(:major, :steel)
-  design.rehang(Scale.major.octave()[..each(3, 4, 5, 7, 8)])
+  design.rehang(Scale.major.octave(0)[..each(3, 4, 5, 7, 8)])
   var motion = Motion(pentatonic()), air = Wind { breeze: :brisk }
   expect not motion.run(edit air, 5.0).is_empty()
   motion.refit(Rig(design))

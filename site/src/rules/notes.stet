@@ -19,7 +19,14 @@ pub fn name(note: Note) -> Text { "{letters[note % 12]}{note / 12 - 1}" }
 
 pub fn names(notes: [Note]) -> Text { notes.map(name).join(" ") }
 
-// Every scale starts on C, and `semitones` are counted up from there.
+// A key is the note that a scale starts on, in any octave. It's counted in semitones up from C.
+pub type Key = Int where 0 <= it <= 11
+
+pub const keys: List<Key> = [0, 1, 2, 3, 4, 5, 6, 7, 8, 9, 10, 11]
+
+pub fn key_name(key: Key) -> Text { letters[key] }
+
+// `semitones` are counted up from the key's note.
 pub table Scale    | label: Str         | semitones: [Int] {
   major_pentatonic | "Major pentatonic" | [0, 2, 4, 7, 9]
   minor_pentatonic | "Minor pentatonic" | [0, 3, 5, 7, 10]
@@ -30,7 +37,10 @@ pub table Scale    | label: Str         | semitones: [Int] {
   dorian           | "Dorian"           | [0, 2, 3, 5, 7, 9, 10]
 }
 
-pub fn Scale.has(self, note: Note) -> Bool { @semitones.has(note % 12) }
+pub fn Scale.has(self, key: Key, note: Note) -> Bool { @semitones.has((note - key) % 12) }
 
-// The scale from C5 up to C6, which is what a new chime is hung with.
-pub fn Scale.octave(self) -> List<Note> { all().filter(note => 72 <= note <= 84 and @has(note)) }
+// One octave up from the lowest tube of the key's name, which is what a new chime is hung with.
+pub fn Scale.octave(self, key: Key) -> List<Note> {
+  start = lowest + (key - lowest).floor_mod(12)
+  all().filter(note => start <= note <= start + 12 and @has(key, note))
+}

@@ -1,6 +1,6 @@
 // Where the scale, the metal, the tubes and their order are chosen.
 import extra/sortable { Sortable }
-import ../rules/chime { Chime, max_tubes, min_tubes }
+import ../rules/chime { max_tubes, min_tubes }
 import ../rules/notes { Note, Scale }
 import ../rules/tubes { Metal, Tube }
 import ../state/design
@@ -16,10 +16,7 @@ pub view Workshop() {
 view ScalePicker() {
   <label class="setting">
     "Scale"
-    <select
-      value={design.current.scale}
-      on.change={design.change(it => it = Chime(value, it.metal))}
-    >
+    <select value={design.current.scale} on.change={design.change(it => it.set_scale(value))}>
       for scale in Scale.all { <option value={scale.name}>{scale.label}</option> }
     </select>
   </label>
@@ -45,8 +42,8 @@ view MetalPicker() {
 
 // It has every tube of the scale, and any other that's hung.
 view Rack() {
-  live stocked =
-    notes.all().filter(note => design.current.scale.has(note) or design.current.has(note))
+  live stocked = notes.all()
+    .filter(note => design.current.scale.has(design.current.key, note) or design.current.has(note))
 
   <div>
     <h3>

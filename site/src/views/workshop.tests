@@ -2,6 +2,7 @@ import json
 import test_tabs { css, open_blank_tab, open_tab, wait }
 import ../audio/speaker { Speaker }
 import ../helpers { SilentSpeaker, heard, hung, open_porch, play_for }
+import ../rules/chime { Chime }
 
 with test_tabs, Speaker = SilentSpeaker {}
 
