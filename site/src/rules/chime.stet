@@ -76,6 +76,48 @@ pub fn Chime.set_scale(edit self, scale: Scale) {
   self = Chime(scale, @metal, key: @key)
 }
 
+// Whether moving up this many semitones lands in the key, with every tube still from G4 to G6.
+pub spec fn Chime.reaches(self, key: Key, move: Int) -> Bool {
+  (@key + move - key) % 12 == 0 and every tube in @tubes { 67 <= tube.note + move <= 91 }
+}
+
+// The smallest move that reaches the key, downward on a tie. It's none if no move does.
+pub fn Chime.move_to(self, key: Key) -> Int? {
+  claim if result is some(move) { @reaches(key, move) }
+  claim every other: Int {
+    if @reaches(key, other) {
+      result is some(move) and (move.abs(), move) <= (other.abs(), other)
+    }
+  }
+
+  // If a tube is out of range after one of these, it would be after another octave too.
+  up = (key - @key).floor_mod(12)
+  [up - 12, up]
+    .filter(move => @tubes.all(tube => notes.is_in_reach(tube.note + move)))
+    .min_by(move => move.abs())
+}
+
+// Moves every tube alike, unless no move reaches the key.
+pub fn Chime.set_key(edit self, key: Key) {
+  claim match (old self).move_to(key) {
+    some(move) => @key == key and every place, tube in old @tubes {
+      @tubes[place].note == tube.note + move and @tubes[place].hanging_point == tube.hanging_point
+    }
+    none => identical(self, old self)
+  }
+
+  claim @scale == old @scale and @metal == old @metal and @tubes.size == old @tubes.size
+
+  // The chime keeps its shape: any two tubes stay as far apart as they were.
+  claim every i, a in old @tubes {
+    every j, b in old @tubes { @tubes[i].note - @tubes[j].note == a.note - b.note }
+  }
+
+  move = @move_to(key) else return
+  @tubes = @tubes.map(tube => Tube { ..tube, note: tube.note + move })
+  @key = key
+}
+
 // The tubes keep their notes, so their lengths change.
 pub fn Chime.set_metal(edit self, metal: Metal) { @metal = metal }
 

@@ -53,3 +53,36 @@ test "a chime's key is saved with it" {
   chime = Chime(:blues, :brass, key: each(notes.keys))
   expect json.try_decode<Chime>(json.encode(chime)) == chime
 }
+
+test "a key that's as near either way is reached downward, if the tubes can go there" {
+  var chime = pentatonic()
+  expect chime.move_to(6) == 6
+  chime.take_down(72)
+  expect chime.move_to(6) == -6
+}
+
+test "a chime that has both G4 and G6 stays in its key" {
+  var chime = pentatonic()
+  chime.rehang([67, 72, 91])
+  chime.set_key(each(notes.keys))
+  expect chime.key == 0 and chime.order() == [67, 72, 91]
+}
+
+test "each change of key makes the first move that works, of 0, -1, 1, -2 and so on" (
+  extra: List<Note>,
+  chosen: List<Key>,
+) {
+  var chime = pentatonic()
+  for note in extra { chime.hang(note) }
+  moves = List.filled_by(25, size => size).flat_map(size => [-size, size])
+  for key in chosen {
+    order = chime.order()
+    move = moves.first_where(it => {
+      (chime.key + it).floor_mod(12) == key and order.all(note => 67 <= note + it <= 91)
+    })
+
+    chime.set_key(key)
+    expect (chime.key == key) == (move is not none)
+    expect chime.order() == order.map(note => note + (move else 0))
+  }
+}

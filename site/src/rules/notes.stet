@@ -6,6 +6,8 @@ pub const highest = 91  // G6
 // A note is numbered as in MIDI, by semitones, with middle C at 60.
 pub type Note = Int where lowest <= it <= highest
 
+pub fn is_in_reach(pitch: Int) -> Bool { lowest <= pitch <= highest }
+
 const letters: List<Text> = ["C", "C♯", "D", "E♭", "E", "F", "F♯", "G", "A♭", "A", "B♭", "B"]
 
 // Every note, from the lowest up.

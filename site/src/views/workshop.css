@@ -8,6 +8,10 @@
 
 .setting :is(p, select) { grid-column: 2; font-weight: 400 }
 
+.tuning { display: grid; grid-template-columns: minmax(0, 1fr) auto; gap: 0.3rem 0.6rem }
+.tuning .setting + .setting { grid-template-columns: auto auto }
+.tuning > p { grid-column: 1 / -1; padding-inline-start: 3.25rem }
+
 .metals { display: flex; gap: 0.4rem }
 
 .metals button {

@@ -7,7 +7,10 @@ import ../state/design
 import ./note_colors { Chip, hue }
 
 pub view Workshop() {
-  <ScalePicker/>
+  <div class="tuning">
+    <ScalePicker/>
+    <KeyPicker/>
+  </div>
   <MetalPicker/>
   <Rack/>
   <HangingOrder/>
@@ -20,6 +23,28 @@ view ScalePicker() {
       for scale in Scale.all { <option value={scale.name}>{scale.label}</option> }
     </select>
   </label>
+}
+
+view KeyPicker() {
+  live unreachable = notes.keys.filter(key => design.current.move_to(key) is none)
+
+  <label class="setting">
+    "Key"
+    <select
+      aria-describedby="unreachable-keys"
+      value={design.current.key}
+      on.change={design.change(it => it.set_key(value))}
+    >
+      for key in notes.keys {
+        <option value={key} disabled={@unreachable.has(key)}>{notes.key_name(key)}</option>
+      }
+    </select>
+  </label>
+  if not @unreachable.is_empty() {
+    <p id="unreachable-keys" class="muted">
+      "These tubes can't move to {@unreachable.map(notes.key_name).join(", ")}: one would land outside G4 to G6."
+    </p>
+  }
 }
 
 view MetalPicker() {

@@ -1,5 +1,5 @@
 import json
-import test_tabs { css, open_blank_tab, open_tab, wait }
+import test_tabs { BrowserTab, css, open_blank_tab, open_tab, wait }
 import ../audio/speaker { Speaker }
 import ../helpers { SilentSpeaker, heard, hung, open_porch, play_for }
 import ../rules/chime { Chime }
@@ -102,4 +102,65 @@ test "changes that can't be saved still build on each other, and can be undone" 
   tab.type("Your tune", "C E")
   for target in ["Westminster", "Keep mine", "Your tune"] { tab.click(target) }
   expect tab.value("Your tune") == "C E"
+}
+
+fn chosen_key(tab: BrowserTab) -> Text {
+  tab.texts(css("[aria-describedby=unreachable-keys] option"))[tab.value("Key").to_int() else -1]
+}
+
+test "a new key moves the tubes as they hang, has its own record, and is one step to undo" {
+  tab = open_porch()
+  var designed = Chime(:major_pentatonic, :copper)
+  designed.rehang([72, 76, 74, 79, 81, 84])
+  designed.move_cord(76, 500)
+  tab.store(:local, "chime", json.encode(designed))
+  play_for(tab, 5s)
+  (counted, arrows) = (tab.texts(css(".strike-count")), tab.count(css(".arrow")))
+  expect arrows > 0 and tab.count(css("#unreachable-keys")) == 0
+
+  tab.type("Key", "G")
+  expect hung(tab) == "G4 B4 A4 D5 E5 G5" and tab.attribute("Copper", "aria-pressed") == "true"
+  expect tab.is_visible("0 strikes") and tab.count(css(".arrow")) == 0
+  for button in ["Cut and drill", "Work on B4"] { tab.click(button) }
+  expect tab.value("Hanging point") == "500"
+
+  for button in ["Hang tubes", "Undo"] { tab.click(button) }
+  expect chosen_key(tab) == "C" and hung(tab) == "C5 E5 D5 G5 A5 C6" and tab.is_disabled("Undo")
+  expect tab.texts(css(".strike-count")) == counted and tab.count(css(".arrow")) == arrows
+
+  // Down 6 would take C5 to F♯4.
+  tab.type("Key", "F♯")
+  expect hung(tab) == "F♯5 B♭5 A♭5 C♯6 E♭6 F♯6"
+}
+
+test "a new scale is hung and stocked in the key, which outlasts a reload" {
+  tab = open_porch()
+  tab.type("Key", "G")
+  tab.type("Scale", "Minor pentatonic")
+  if each(false, true) { tab.reload() }
+  expect chosen_key(tab) == "G" and hung(tab) == "G4 B♭4 C5 D5 F5 G5"
+  expect tab.texts(css(".rack .name")).join(" ") == "G4 B♭4 C5 D5 F5 G5 B♭5 C6 D6 F6 G6"
+}
+
+const saved_before_keys = `{"scale":"major","metal":"brass","tubes":[{"note":67,"hanging_point":224},{"note":72,"hanging_point":224},{"note":89,"hanging_point":224}]}`
+
+test "a chime from before there were keys is in C, and says why most keys can't be chosen" {
+  tab = open_blank_tab()
+  tab.store(:local, "chime", saved_before_keys)
+  tab.visit("/")
+  expect chosen_key(tab) == "C" and hung(tab) == "G4 C5 F6"
+  expect tab.texts(css("[aria-describedby=unreachable-keys] option:enabled")) == ["C", "C♯", "D"]
+  expect tab.is_visible(
+    "These tubes can't move to E♭, E, F, F♯, G, A♭, A, B♭, B: one would land outside G4 to G6."
+  )
+
+  tab.type("Key", "D")
+  expect hung(tab) == "A4 D5 G6"
+}
+
+test "a tab that slept can't move another's chime to a key that it doesn't reach" {
+  tab = open_porch()
+  tab.store(:local, "chime", saved_before_keys, is_heard: false)
+  tab.type("Key", "G")
+  expect chosen_key(tab) == "C" and hung(tab) == "G4 C5 F6" and tab.is_disabled("Undo")
 }
