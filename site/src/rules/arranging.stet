@@ -1,11 +1,11 @@
 // Finds the hanging order that puts most of a tune's consecutive notes side by side.
 import ./chime { is_hangable }
-import ./notes { Note }
+import ./notes { Note, Pitch }
 
 part proofs/arranging
 
 // The order is a circle, so its last tube is beside its first.
-pub fn are_neighbors(order: [Note], a: Note, b: Note) -> Bool {
+pub fn are_neighbors(order: [Note], a: Pitch, b: Pitch) -> Bool {
   claim result == any i in 0..order.size {
     any j in 0..order.size {
       order[i] == a and order[j] == b and ((i - j).abs() == 1 or (i - j).abs() == order.size - 1)
@@ -21,10 +21,10 @@ pub fn are_neighbors(order: [Note], a: Note, b: Note) -> Bool {
 }
 
 // A step is a move from one note of a tune to the next.
-pub data Step { from: Note, to: Note }
+pub data Step { from: Pitch, to: Pitch }
 
 // A note that's repeated is the same tube again in any order, so it isn't a step.
-pub fn steps(tune: [Note]) -> List<Step> {
+pub fn steps(tune: [Pitch]) -> List<Step> {
   claim result == steps_in(tune)
 
   var found = List<Step>()
@@ -35,14 +35,14 @@ pub fn steps(tune: [Note]) -> List<Step> {
   found
 }
 
-spec fn steps_in(tune: [Note]) -> [Step] {
+spec fn steps_in(tune: [Pitch]) -> [Step] {
   range_list(1, tune.size)
     .filter(at => tune[at - 1] != tune[at])
     .map(at => Step { from: tune[at - 1], to: tune[at] })
 }
 
 // How many of the tune's steps are between tubes that hang side by side.
-pub fn side_by_side(order: [Note], tune: [Note]) -> Int {
+pub fn side_by_side(order: [Note], tune: [Pitch]) -> Int {
   claim result == range_list(1, tune.size).count(at => {
     tune[at - 1] != tune[at] and are_neighbors(order, tune[at - 1], tune[at])
   })
@@ -56,7 +56,7 @@ pub fn side_by_side(order: [Note], tune: [Note]) -> Int {
 }
 
 // A better order for the same tubes, or none if there isn't one.
-pub fn suggest(order: [Note], tune: [Note]) -> List<Note>? {
+pub fn suggest(order: [Note], tune: [Pitch]) -> List<Note>? {
   claim if result is some(better) { side_by_side(better, tune) > side_by_side(order, tune) }
 
   // Taking a suggestion never loses a tube or doubles one, and `Chime.rehang` never refuses it.
@@ -131,11 +131,13 @@ type Judge { current: List<Note>, steps_between: List<List<Int>> }
   claim @steps_between.size > notes.highest
   claim every row in @steps_between { row.size > notes.highest }
 
-fn Judge.new(current: [Note], tune: [Note]) -> Judge {
+fn Judge.new(current: [Note], tune: [Pitch]) -> Judge {
   claim result.has_counted(steps_in(tune))
 
   var steps_between = List.filled(notes.highest + 1, List.filled(notes.highest + 1, 0))
   for step in steps(tune) {
+    // No order can join a step that's out of reach.
+    if not (notes.is_in_reach(step.from) and notes.is_in_reach(step.to)) { continue }
     steps_between[step.from][step.to] += 1
     steps_between[step.to][step.from] += 1
   }

@@ -33,3 +33,9 @@ test "no order beats the suggestion" {
   expect all_orders(order).map(other => side_by_side(other, tune)).max()
     == side_by_side(suggested, tune)
 }
+
+test "a step that's out of reach counts, and no order joins it or the notes on each side" {
+  expect steps([72, 60, 60, 76, 168, -25]).size == 4
+  expect side_by_side([72, 74, 76, 79], [72, 60, 74, 92, 76]) == 0
+  expect suggest([72, 74, 76, 79], [72, 60, 76, 168, -25]) is none
+}

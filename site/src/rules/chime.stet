@@ -1,6 +1,6 @@
 // A design for a wind chime, and the changes that someone can make to it.
 import json { Json }
-import ./notes { Key, Note, Scale }
+import ./notes { Key, Note, Pitch, Scale }
 import ./tubes { HangingPoint, Metal, Tube, sweet_spot }
 
 pub const min_tubes = 3
@@ -63,7 +63,7 @@ pub fn Chime.place_of(self, note: Note) -> Size? { @tubes.find_where(tube => tub
 
 pub fn Chime.tube(self, note: Note) -> Tube? { @tubes[try @place_of(note)] }
 
-pub fn Chime.has(self, note: Note) -> Bool { @tubes.any(tube => tube.note == note) }
+pub fn Chime.has(self, note: Pitch) -> Bool { @tubes.any(tube => tube.note == note) }
 
 pub fn Chime.is_full(self) -> Bool { @tubes.size == max_tubes }
 

@@ -3,10 +3,13 @@
 pub const lowest = 67   // G4
 pub const highest = 91  // G6
 
-// A note is numbered as in MIDI, by semitones, with middle C at 60.
+// A pitch is numbered as in MIDI, by semitones, with middle C at 60. A tune can have any pitch.
+pub type Pitch = Int
+
+// A pitch that's within a tube's reach.
 pub type Note = Int where lowest <= it <= highest
 
-pub fn is_in_reach(pitch: Int) -> Bool { lowest <= pitch <= highest }
+pub fn is_in_reach(pitch: Pitch) -> Bool { lowest <= pitch <= highest }
 
 const letters: List<Text> = ["C", "C♯", "D", "E♭", "E", "F", "F♯", "G", "A♭", "A", "B♭", "B"]
 
@@ -17,9 +20,9 @@ pub fn all() -> List<Note> {
   found
 }
 
-pub fn name(note: Note) -> Text { "{letters[note % 12]}{note / 12 - 1}" }
+pub fn name(pitch: Pitch) -> Text { "{letters[pitch.floor_mod(12)]}{pitch.floor_div(12) - 1}" }
 
-pub fn names(notes: [Note]) -> Text { notes.map(name).join(" ") }
+pub fn names(pitches: [Pitch]) -> Text { pitches.map(name).join(" ") }
 
 // A key is the note that a scale starts on, in any octave. It's counted in semitones up from C.
 pub type Key = Int where 0 <= it <= 11

@@ -1,5 +1,6 @@
 expect name(lowest) == "G4" and name(highest) == "G6"
 expect names([71, 72, 73, 75]) == "B4 C5 C♯5 E♭5"
+expect names([60, 12, 11, 0, -1, 168]) == "C4 C0 B-1 C-1 B-2 C13"
 expect Set.of(all().map(name)).size == 25
 
 test "each scale has the notes that a musician would expect" {

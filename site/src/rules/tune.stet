@@ -1,9 +1,9 @@
 // Reads a typed tune, and matches its notes to a chime's tubes.
 import ./chime { max_tubes }
-import ./notes { Note }
+import ./notes { Note, Pitch }
 
 // `skipped` has the words that weren't notes.
-pub data Tune { notes: List<Note> = [], skipped: List<Text> = [] }
+pub data Tune { notes: List<Pitch> = [], skipped: List<Text> = [] }
 
 // A note as it was typed. `semitone` counts up from C, and C♭ is -1.
 data Written { semitone: Int, octave: Int? }
@@ -45,13 +45,13 @@ fn read_word(word: [u8]) -> List<Written>? {
   found
 }
 
-// It's none if there's no octave, or one that no tube can be cut to.
-fn Written.exact(self) -> Note? { Note.of(12 * ((try @octave) + 1) + @semitone) }
+// It's none if there's no octave.
+fn Written.exact(self) -> Pitch? { 12 * ((try @octave) + 1) + @semitone }
 
 // A note that isn't exact means the lowest hung tube of that name, or else the one in the fifth
 // octave. The tubes that the tune has `asked_for` by their octaves may be about to be hung, which
 // mustn't change it. So of those, the fifth octave's always counts, and the others never do.
-fn Written.note(self, hung: [Note], asked_for: [Note]) -> Note {
+fn Written.note(self, hung: [Note], asked_for: [Pitch]) -> Pitch {
   if @exact() is some(note) { return note }
 
   semitone = @semitone.floor_mod(12)
@@ -66,7 +66,7 @@ pub proof fn ignores_hanging_order(
   octave: Int?,
   hung: [Note],
   rehung: [Note],
-  asked_for: [Note],
+  asked_for: [Pitch],
 ) {
   require -1 <= semitone <= 12, 0 <= (octave else 0) <= 9
   require is_permutation(hung, rehung)
@@ -87,14 +87,23 @@ pub fn Tune.read(text: Str, hung: [Note]) -> Tune {
   Tune { notes: written.map(it => it.note(hung, asked_for)), skipped }
 }
 
-// The tune's notes that have no tube, once each, from the lowest up.
+// The tune's notes that no tube can be cut to, once each, from the lowest up.
+pub fn Tune.out_of_reach(self) -> List<Pitch> {
+  Set.of(@notes.filter(pitch => not notes.is_in_reach(pitch))).keys().sorted()
+}
+
+pub fn Tune.is_in_reach(self) -> Bool { @notes.all(notes.is_in_reach) }
+
+// The tune's notes that are within reach and have no tube, once each, from the lowest up.
 pub fn Tune.missing_from(self, hung: [Note]) -> List<Note> {
   notes.all().filter(note => @notes.has(note) and not hung.has(note))
 }
 
 // The hanging order with the missing notes added. Tubes that the tune doesn't use make way if they
-// have to. It's none if the tune has more notes than a chime can.
+// have to. It's none if the tune has more notes than a chime can, or one that's out of reach.
 pub fn Tune.completed(self, hung: [Note]) -> List<Note>? {
+  if not @is_in_reach() { return none }
+
   var order: List<Note> = hung + @missing_from(hung)
   while order.size > max_tubes {
     _ = order.remove(try order.find_last_where(note => not @notes.has(note)))

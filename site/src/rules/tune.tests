@@ -14,8 +14,15 @@ test "sharps, flats and octaves are read" {
   expect spelled("F# F♯ Bb b♭4 bb b Cb6 B#5 C6") == "F♯5 F♯5 B♭5 B♭4 B♭5 B5 B5 C6 C6"
 }
 
-test "a letter alone, or in an octave that's out of reach, is the lowest tube of that name" {
-  expect Tune.read("C G C2 G9", [84, 79, 67]).notes == [84, 67, 84, 67]
+test "a letter alone is the lowest tube of that name, and one that's out of reach stays there" {
+  expect Tune.read("C G C2 G9", [84, 79, 67]).notes == [84, 67, 36, 127]
+}
+
+test "a note that's out of reach is listed apart from the missing ones, and stops them being hung" {
+  tune = Tune.read("Ab6 G6 G4 F#4 Gb4", pentatonic)
+  expect notes.names(tune.out_of_reach()) == "F♯4 A♭6"
+  expect notes.names(tune.missing_from(pentatonic)) == "G4 G6"
+  expect tune.completed(pentatonic) is none
 }
 
 test "a letter alone isn't a high or low tube that the tune gives an octave" {
@@ -70,7 +77,8 @@ test "any typed tune means the same once what's missing has been hung" (
   }
 
   tune = Tune.read(text, design.order())
-  order = tune.completed(design.order()) else panic("three names make at most seven notes")
+  reachable = Tune { notes: tune.notes.filter(notes.is_in_reach) }
+  order = reachable.completed(design.order()) else panic("three names make at most seven notes")
   expect Tune.read(text, order) == tune
 }
 

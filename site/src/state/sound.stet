@@ -1,6 +1,6 @@
 // Whether the sound is on, and which tubes are ringing.
 import ../audio/speaker { Speaker, Tone }
-import ../rules/notes { Note }
+import ../rules/notes { Note, Pitch }
 import ../rules/rig
 import ./design
 
@@ -87,14 +87,16 @@ pub fn tap(note: Note) {
 }
 
 // What the mallet is playing, or played last.
-pub var melody: List<Note> = []
+pub var melody: List<Pitch> = []
 
-pub action play(tune: List<Note>) {
+pub action play(tune: List<Pitch>) {
   restart if running
 
+  // The click has to wake the speaker, even if the first note is out of reach.
+  wake()
   @melody = tune
-  for note in tune {
-    tap(note)
+  for pitch in tune {
+    if Note.of(pitch) is some(note) { tap(note) }
     await sleep(450ms)
   }
 }

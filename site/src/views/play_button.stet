@@ -1,9 +1,9 @@
 import icons { Icon }
-import ../rules/notes { Note }
+import ../rules/notes { Pitch }
 import ../state/sound
 
 // Plays some notes with the mallet, or stops them. `name` is what a screen reader calls them.
-pub view PlayButton(melody: [Note], name: Str) {
+pub view PlayButton(melody: [Pitch], name: Str) {
   live is_playing = sound.play.running and sound.melody == melody
   live verb = if @is_playing { "Stop" } else { "Play" }
 

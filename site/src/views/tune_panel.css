@@ -24,6 +24,8 @@ strong { font: 500 1.35rem var(--font-heading); color: #ffe6bd }
   outline-offset: -1px;
 }
 
+.out-of-reach :global(.note-chip) { color: #ff9d94; outline-style: solid; text-decoration: line-through }
+
 .suggestion {
   display: grid;
   gap: 0.55rem;

@@ -3,7 +3,7 @@ import storage
 import widgets/dialog
 import ../rules/arranging { Step }
 import ../rules/chime { max_tubes }
-import ../rules/notes { Note }
+import ../rules/notes { Pitch }
 import ../rules/tune { Song, Tune }
 import ../state/design
 import ../state/recording
@@ -24,6 +24,7 @@ pub view TunePanel() {
   }
   if not @parsed.notes.is_empty() {
     <LinkedNotes melody={@parsed.notes}/>
+    <OutOfReach pitches={@parsed.out_of_reach()}/>
     <MissingTubes parsed={@parsed}/>
   }
   if @steps.is_empty() {
@@ -76,11 +77,12 @@ view TuneField() {
 }
 
 // The tune as it was read, with a link between each two notes that hang side by side.
-view LinkedNotes(melody: [Note]) {
+view LinkedNotes(melody: [Pitch]) {
   <div class="chips linked">
     for at, note in melody key at {
       <span
         class.missing={not design.current.has(note)}
+        class.out-of-reach={not notes.is_in_reach(note)}
         class.joined={at > 0 and arranging.are_neighbors(design.order, melody[at - 1], note)}
         class.repeated={at > 0 and melody[at - 1] == note}
       >
@@ -88,6 +90,13 @@ view LinkedNotes(melody: [Note]) {
       </span>
     }
   </div>
+}
+
+view OutOfReach(pitches: [Pitch]) {
+  if pitches.is_empty() { return }
+  <p class="danger reach">
+    "Out of reach: {pitches.map(notes.name).join(", ")}. Tubes only go from G4 to G6."
+  </p>
 }
 
 view MissingTubes(parsed: Tune) {
@@ -100,13 +109,13 @@ view MissingTubes(parsed: Tune) {
       <button class="small end" on.click={design.change(it => it.rehang(order))}>
         "Hang what's missing"
       </button>
-    } else {
+    } else if parsed.is_in_reach() {
       <p>"This tune needs more than the chime's {max_tubes} hooks."</p>
     }
   </div>
 }
 
-view Advice(melody: [Note], step_count: Int) {
+view Advice(melody: [Pitch], step_count: Int) {
   live suggested = arranging.suggest(design.order, melody)
 
   <div class="row">

@@ -59,15 +59,14 @@ test "a song's missing tubes are named, and hung in one press" {
 test "one song's tubes don't change the next song" {
   tab = open_with_tune("")
   for button in ["Amazing Grace", "Hang what's missing", "Oh! Susanna"] { tab.click(button) }
-  expect tab.texts(css(".linked .note-chip")).join(" ")
-    == "C5 D5 E5 G5 G5 A5 G5 E5 C5 D5 E5 E5 D5 C5 D5"
+  expect shown(tab) == "C5 D5 E5 G5 G5 A5 G5 E5 C5 D5 E5 E5 D5 C5 D5"
 }
 
 test "hanging what's missing doesn't change the tune" {
   tab = open_with_tune(each("G E G4 C", "B B4 F C"))
-  shown = tab.texts(css(".linked .note-chip"))
+  earlier = shown(tab)
   tab.click("Hang what's missing")
-  expect tab.texts(css(".linked .note-chip")) == shown and tab.count(css(".missing")) == 0
+  expect shown(tab) == earlier and tab.count(css(".missing")) == 0
 }
 
 test "a typo, a single note and a tune of too many notes are each explained" {
@@ -146,4 +145,26 @@ test "a tab that slept through another's typing doesn't erase that tune" {
   tab.store(:local, "tune", `"C E A G"`, is_heard: false)
   if each(true, false) { tab.click("Westminster") } else { tab.press_in("Your tune", "d") }
   expect (tab.stored(:local, "tune") else "").contains("C E A G")
+}
+
+fn shown(tab: BrowserTab) -> Text { tab.texts(css(".linked .note-chip")).join(" ") }
+
+fn score(tab: BrowserTab) -> Text { tab.texts(css(".score strong")).join(" ") }
+
+test "notes that are out of reach keep their names, are marked, and can't be hung" {
+  tab = open_with_tune("C4 E4 G4 C5 G4 E4 C4")
+  expect shown(tab) == "C4 E4 G4 C5 G4 E4 C4" and score(tab) == "0 of 6"
+  expect tab.texts(css(".out-of-reach")) == ["C4", "E4", "E4", "C4"]
+  expect tab.is_visible("Out of reach: C4, E4. Tubes only go from G4 to G6.")
+  expect tab.texts(css(".lacking > *")) == ["No tube sounds G4."]
+}
+
+test "a note that's out of reach is a silent beat, though the press still wakes the speaker" {
+  tab = open_with_tune("C4 E5 C7 D5")
+  tab.click("Play your tune")
+  expect heard().is_empty() and tab.is_visible("Mute")
+  wait(1s)
+  expect heard() == ["E5"]
+  wait(2s)
+  expect heard() == ["E5", "D5"]
 }

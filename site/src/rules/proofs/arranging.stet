@@ -3,7 +3,7 @@
 part of arranging
 
 // Any other order can be turned to start with the same tube, and the search has tried that one.
-proof fn search_is_enough(order: [Note], tune: [Note], judge: Judge, best: [Note], other: [Note]) {
+proof fn search_is_enough(order: [Note], tune: [Pitch], judge: Judge, best: [Note], other: [Note]) {
   require is_hangable(order), is_permutation(best, order), is_permutation(other, order)
   require judge.has_counted(steps_in(tune))
   require every tried: List<Note> {
@@ -29,7 +29,7 @@ proof fn turning_changes_nothing(order: [Note], first: Int, judge: Judge) {
   prove links(order[first..] + order[..first]) == links(order)[first..] + links(order)[..first]
 }
 
-proof fn judges_rightly(order: [Note], other: [Note], tune: [Note], judge: Judge) {
+proof fn judges_rightly(order: [Note], other: [Note], tune: [Pitch], judge: Judge) {
   require is_hangable(order), is_permutation(other, order), judge.has_counted(steps_in(tune))
   claim judge.joined(other) == side_by_side(other, tune)
 
