@@ -2,11 +2,19 @@
 import ./chime { max_tubes }
 import ./notes { Note, Pitch }
 
-// `skipped` has the words that weren't notes.
-pub data Tune { notes: List<Pitch> = [], skipped: List<Text> = [] }
+pub const max_shift = 36
+
+// How many semitones up a whole tune is moved.
+pub type Shift = Int where -max_shift <= it <= max_shift
+
+// A tune as it was typed. `skipped` has the words that weren't notes.
+pub data Sheet { written: List<Written>, skipped: List<Text> }
 
 // A note as it was typed. `semitone` counts up from C, and C♭ is -1.
-data Written { semitone: Int, octave: Int? }
+pub data Written { semitone: Int, octave: Int? }
+
+// A tune once it's been shifted, and matched to some tubes.
+pub data Tune { notes: List<Pitch> }
 
 table semitone_of(letter: u8) -> Int? {
   'C' or 'c' => 0
@@ -74,7 +82,7 @@ pub proof fn ignores_hanging_order(
     == Written { semitone, octave }.note(rehung, asked_for)
 }
 
-pub fn Tune.read(text: Str, hung: [Note]) -> Tune {
+pub fn Sheet.read(text: Str) -> Sheet {
   var spaced: Text = text
   for separator in separators { spaced = spaced.replace(separator, " ") }
 
@@ -83,8 +91,35 @@ pub fn Tune.read(text: Str, hung: [Note]) -> Tune {
     if read_word(word) is some(found) { written.extend(found) } else { skipped.push(word) }
   }
 
-  asked_for = written.filter_map(it => it.exact())
-  Tune { notes: written.map(it => it.note(hung, asked_for)), skipped }
+  Sheet { written, skipped }
+}
+
+// What the sheet means on these tubes, once it's been moved up by `shift` semitones.
+pub fn Sheet.tune(self, shift: Shift, hung: [Note]) -> Tune {
+  claim result.notes.size == @written.size
+
+  // A note with an octave is that pitch plus the shift. Any other is a tube of the shifted name.
+  claim every at, note in @written {
+    match note.octave {
+      some(octave) => result.notes[at] == 60 + 12 * (octave - 4) + note.semitone + shift
+      none => 67 <= result.notes[at] <= 91 and (result.notes[at] - note.semitone - shift) % 12 == 0
+    }
+  }
+
+  shifted = @written.map(it => Written { ..it, semitone: it.semitone + shift })
+  asked_for = shifted.filter_map(it => it.exact())
+  Tune { notes: shifted.map(it => it.note(hung, asked_for)) }
+}
+
+// The tune keeps its shape: two notes with octaves are as far apart at any shift, on any tubes.
+pub proof fn keeps_its_shape(sheet: Sheet, from: Shift, to: Shift, hung: [Note], rehung: [Note]) {
+  spec earlier = sheet.tune(from, hung).notes
+  spec moved = sheet.tune(to, rehung).notes
+  claim every i, a in sheet.written {
+    every j, b in sheet.written {
+      a.octave is none or b.octave is none or moved[i] - moved[j] == earlier[i] - earlier[j]
+    }
+  }
 }
 
 // The tune's notes that no tube can be cut to, once each, from the lowest up.

@@ -3,7 +3,9 @@ import ./notes { Scale }
 
 const pentatonic: List<Note> = [84, 72, 74, 76, 79, 81]
 
-fn spelled(text: Str) -> Text { notes.names(Tune.read(text, pentatonic).notes) }
+fn tune_of(text: Str, hung: [Note], shift: Shift = 0) -> Tune { Sheet.read(text).tune(shift, hung) }
+
+fn spelled(text: Str) -> Text { notes.names(tune_of(text, pentatonic).notes) }
 
 test "notes can be in either case, and be set apart in several ways or not at all" {
   expect spelled(each("E D C D", " e,d | c-d\n", "EDCD", "E → D C D.")) == "E5 D5 C5 D5"
@@ -15,39 +17,44 @@ test "sharps, flats and octaves are read" {
 }
 
 test "a letter alone is the lowest tube of that name, and one that's out of reach stays there" {
-  expect Tune.read("C G C2 G9", [84, 79, 67]).notes == [84, 67, 36, 127]
+  expect tune_of("C G C2 G9", [84, 79, 67]).notes == [84, 67, 36, 127]
 }
 
 test "a note that's out of reach is listed apart from the missing ones, and stops them being hung" {
-  tune = Tune.read("Ab6 G6 G4 F#4 Gb4", pentatonic)
+  tune = tune_of("Ab6 G6 G4 F#4 Gb4", pentatonic)
   expect notes.names(tune.out_of_reach()) == "F♯4 A♭6"
   expect notes.names(tune.missing_from(pentatonic)) == "G4 G6"
   expect tune.completed(pentatonic) is none
 }
 
 test "a letter alone isn't a high or low tube that the tune gives an octave" {
-  expect Tune.read("G G4 C C6", [67, 79, 84]).notes == [79, 67, 72, 84]
-  expect Tune.read("G G5 C C5", [67, 79, 72, 84]).notes == [67, 79, 72, 72]
+  expect tune_of("G G4 C C6", [67, 79, 84]).notes == [79, 67, 72, 84]
+  expect tune_of("G G5 C C5", [67, 79, 72, 84]).notes == [67, 79, 72, 72]
 }
 
 test "a word that isn't all notes is skipped whole" {
-  expect Tune.read("C doh H é C55 D", pentatonic)
-    == Tune { notes: [72, 74], skipped: ["doh", "H", "é", "C55"] }
+  sheet = Sheet.read("C doh H é C55 D")
+  expect sheet.tune(0, pentatonic).notes == [72, 74] and sheet.skipped == ["doh", "H", "é", "C55"]
 }
 
 test "every note's name reads back" (written: List<Note>, hung: List<Note>) {
-  expect Tune.read(notes.names(written), hung) == Tune { notes: written }
+  expect tune_of(notes.names(written), hung) == Tune { notes: written }
 }
 
-test "any text means the same, whatever order the tubes hang in" (text: Text, hung: List<Note>) {
-  expect Tune.read("{text} C G A", hung) == Tune.read("{text} C G A", hung.sorted())
+test "any text means the same, whatever order the tubes hang in" (
+  text: Text,
+  hung: List<Note>,
+  shift: Shift,
+) {
+  sheet = Sheet.read("{text} C G A")
+  expect sheet.tune(shift, hung) == sheet.tune(shift, hung.sorted())
 }
 
 test "missing notes are added, and unused tubes make way only when there's no room" {
-  expect Tune.read("B F C F", pentatonic).completed(pentatonic) == some(pentatonic + [77, 83])
-  expect Tune.read("A F B G4", pentatonic).completed(pentatonic).map(order => notes.names(order))
+  expect tune_of("B F C F", pentatonic).completed(pentatonic) == some(pentatonic + [77, 83])
+  expect tune_of("A F B G4", pentatonic).completed(pentatonic).map(order => notes.names(order))
     == "C6 C5 D5 E5 A5 G4 F5 B5"
-  expect Tune.read("C C# D Eb E F F# G A", pentatonic).completed(pentatonic) is none
+  expect tune_of("C C# D Eb E F F# G A", pentatonic).completed(pentatonic) is none
 }
 
 test "any tune of up to eight notes can have what's missing hung" (
@@ -69,26 +76,51 @@ type Octave = Int where 3 <= it <= 6
 test "any typed tune means the same once what's missing has been hung" (
   words: List<(Letter, Octave?)>,
   tubes: List<Note>,
+  moved: Shift,
 ) {
+  shift = each(0, moved)
   text = words.map(((letter, octave)) => letter.name + (octave.map(it => "{it}") else "")).join(" ")
   var design = Chime(:whole_tone, :brass)
   for note in tubes {
     if design.has(note) { design.take_down(note) } else { design.hang(note) }
   }
 
-  tune = Tune.read(text, design.order())
+  tune = tune_of(text, design.order(), shift: shift)
   reachable = Tune { notes: tune.notes.filter(notes.is_in_reach) }
   order = reachable.completed(design.order()) else panic("three names make at most seven notes")
-  expect Tune.read(text, order) == tune
+  expect tune_of(text, order, shift: shift) == tune
+}
+
+test "a shift moves a note with an octave exactly, and a letter alone by its name" {
+  expect notes.names(tune_of("G G4 G5 C4 D6 Cb", pentatonic, shift: 5).notes) == "C5 C5 C6 F4 G6 E5"
+  expect notes.names(tune_of("Cb0 C B#9", pentatonic, shift: -36).notes) == "B-4 C5 C7"
+}
+
+test "a shifted tune is just what it would be if it had been typed" (
+  words: List<(Letter, Octave?)>,
+  hung: List<Note>,
+  shift: Shift,
+) {
+  var text = "", retyped = ""
+  for (letter, octave) in words {
+    semitone = [0, 7, 11][Int(letter)] + shift
+    if octave is some(number) {
+      text += "{letter.name}{number} "
+      retyped += "{notes.name(12 * number + 12 + semitone)} "
+    } else {
+      text += "{letter.name} "
+      retyped += "{notes.key_name(semitone.floor_mod(12))} "
+    }
+  }
+
+  expect tune_of(text, hung, shift: shift) == tune_of(retyped, hung)
 }
 
 test "every song can be read, and fits on a chime" {
-  tune = Tune.read(each(Song.all).text, pentatonic)
-  expect tune.skipped.is_empty() and tune.completed(pentatonic) is not none
+  sheet = Sheet.read(each(Song.all).text)
+  expect sheet.skipped.is_empty() and sheet.tune(0, pentatonic).completed(pentatonic) is not none
 }
 
 test "every song has the same notes whatever is hung" (hung: List<Note>) {
-  for song in Song.all {
-    expect Tune.read(song.text, hung) == Tune.read(song.text, [])
-  }
+  for song in Song.all { expect tune_of(song.text, hung) == tune_of(song.text, []) }
 }

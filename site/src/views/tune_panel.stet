@@ -4,7 +4,7 @@ import widgets/dialog
 import ../rules/arranging { Step }
 import ../rules/chime { max_tubes }
 import ../rules/notes { Pitch }
-import ../rules/tune { Song, Tune }
+import ../rules/tune { Sheet, Song, Tune }
 import ../state/design
 import ../state/recording
 import ./note_colors { Chip }
@@ -13,13 +13,14 @@ import ./play_button { PlayButton }
 live typed = storage.slot<Text>("tune", "")
 
 pub view TunePanel() {
-  live parsed = Tune.read(@typed.value, design.order)
+  live sheet = Sheet.read(@typed.value)
+  live parsed = @sheet.tune(0, design.order)
   live steps = arranging.steps(@parsed.notes)
 
   <TuneField/>
-  if not @parsed.skipped.is_empty() {
+  if not @sheet.skipped.is_empty() {
     <p class="warning skipped">
-      "Skipped “{@parsed.skipped.join(" ")}”. A note is a letter from A to G."
+      "Skipped “{@sheet.skipped.join(" ")}”. A note is a letter from A to G."
     </p>
   }
   if not @parsed.notes.is_empty() {
