@@ -11,6 +11,12 @@ textarea { min-height: 3.4rem; word-spacing: 0.15em }
 .skipped { overflow-wrap: anywhere }
 strong { font: 500 1.35rem var(--font-heading); color: #ffe6bd }
 
+/* The shift and the way back stand between the buttons, which keep still as the words change. */
+.shifter { display: grid; grid: auto auto / auto 1fr auto; grid-auto-flow: column; place-items: center }
+.shifter .small { grid-row: span 2 }
+.shifter .link { font-size: 0.8125rem }
+.shift { font-weight: 600 }
+
 .linked { gap: 0.35rem 0 }
 .linked > span { display: flex; align-items: center }
 .linked > span::before { content: ""; width: 0.7rem; height: 4px }

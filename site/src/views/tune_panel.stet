@@ -1,20 +1,22 @@
 // Where a tune is typed, and a hanging order is suggested for it.
+import icons { Icon }
 import storage
 import widgets/dialog
 import ../rules/arranging { Step }
 import ../rules/chime { max_tubes }
+import ../rules/draft { Draft }
 import ../rules/notes { Pitch }
-import ../rules/tune { Sheet, Song, Tune }
+import ../rules/tune { Sheet, Shift, Song, Tune, max_shift }
 import ../state/design
 import ../state/recording
 import ./note_colors { Chip }
 import ./play_button { PlayButton }
 
-live typed = storage.slot<Text>("tune", "")
+live typed = storage.slot("tune", Draft(""), from_text: draft.from_saved, to_text: draft.to_saved)
 
 pub view TunePanel() {
-  live sheet = Sheet.read(@typed.value)
-  live parsed = @sheet.tune(0, design.order)
+  live sheet = Sheet.read(@typed.value.text)
+  live parsed = @sheet.tune(@typed.value.shift, design.order)
   live steps = arranging.steps(@parsed.notes)
 
   <TuneField/>
@@ -23,6 +25,7 @@ pub view TunePanel() {
       "Skipped “{@sheet.skipped.join(" ")}”. A note is a letter from A to G."
     </p>
   }
+  if not @typed.value.text.is_blank() { <ShiftButtons/> }
   if not @parsed.notes.is_empty() {
     <LinkedNotes melody={@parsed.notes}/>
     <OutOfReach pitches={@parsed.out_of_reach()}/>
@@ -44,8 +47,9 @@ action try_song(song: Song) {
 
   // A tab that was asleep hasn't heard what the others saved.
   @typed.read_again()
-  is_their_own = not @typed.value.is_blank() and Song.all.all(it => it.text != @typed.value)
-  if not is_their_own or await may_replace_with(song) { @typed.set(song.text) }
+  text = @typed.value.text
+  is_their_own = not text.is_blank() and Song.all.all(it => it.text != text)
+  if not is_their_own or await may_replace_with(song) { @typed.set(Draft(song.text)) }
 }
 
 fn may_replace_with(song: Song) -> Bool {
@@ -63,9 +67,9 @@ view TuneField() {
       spellcheck="false"
       autocapitalize="off"
       placeholder="C E A G E C"
-      value={@typed.value}
+      value={@typed.value.text}
       on.focus={@typed.read_again()}
-      on.input={@typed.set(value)}
+      on.input={@typed.change(it => it.retype(value))}
     ></textarea>
     <small>"Type letters, such as E, F# or Bb, or add an octave: C6."</small>
   </label>
@@ -74,6 +78,37 @@ view TuneField() {
     for song in Song.all {
       <button class="link" on.click={try_song(song)}>{song.title}</button>
     }
+  </div>
+}
+
+fn describe(shift: Shift) -> Text {
+  if shift == 0 { return "No shift" }
+  direction = if shift > 0 { "Up" } else { "Down" }
+  "{direction} {shift.abs().with_noun("semitone", "semitones")}"
+}
+
+view ShiftButtons() {
+  live shift = @typed.value.shift
+
+  <div class="shifter" role="group" aria-label="The tune's shift">
+    <button
+      class="small"
+      disabled={@shift == -max_shift}
+      on.click={@typed.change(it => it.set_shift(it.shift - 1))}
+    >
+      <Icon name={icons.arrow_down}/>"Lower"
+    </button>
+    <p class="shift" role="status">{describe(@shift)}</p>
+    <button class="link" disabled={@shift == 0} on.click={@typed.change(it => it.set_shift(0))}>
+      "As written"
+    </button>
+    <button
+      class="small"
+      disabled={@shift == max_shift}
+      on.click={@typed.change(it => it.set_shift(it.shift + 1))}
+    >
+      <Icon name={icons.arrow_up}/>"Higher"
+    </button>
   </div>
 }
 

@@ -1,4 +1,4 @@
-import test_tabs { BrowserTab, css, wait }
+import test_tabs { BrowserTab, css, open_tab, wait }
 import ../audio/speaker { Speaker }
 import ../helpers { SilentSpeaker, heard, hung, open_porch, play_for }
 
@@ -128,8 +128,9 @@ test "a song asks before it replaces someone's own tune" {
 
 test "whichever of the panel's buttons is pressed, a typed tune is still saved" {
   tab = open_with_tune("C E A G4")
+  tab.click("Higher")
   tab.click(css(".designing button", text: each(tab.texts(css(".job button")))))
-  expect tab.stored(:local, "tune") == `"C E A G4"`
+  expect draft.from_saved(tab.stored(:local, "tune") else "")?.text == "C E A G4"
 }
 
 test "the tune is still there after a reload" {
@@ -167,4 +168,90 @@ test "a note that's out of reach is a silent beat, though the press still wakes 
   expect heard() == ["E5"]
   wait(2s)
   expect heard() == ["E5", "D5"]
+}
+
+fn shift_shown(tab: BrowserTab) -> Text { tab.texts(css(".shift")).join(" ") }
+
+test "Lower and Higher move the whole tune, and leave its text" {
+  tab = open_with_tune("G4 C E5")
+  for (button, shift, melody) in [
+    ("Lower", "Down 1 semitone", "F♯4 B5 E♭5"),
+    ("As written", "No shift", "G4 C5 E5"),
+    ("Higher", "Up 1 semitone", "A♭4 C♯5 F5"),
+    ("Higher", "Up 2 semitones", "A4 D5 F♯5"),
+  ] {
+    tab.click(button)
+    expect shift_shown(tab) == shift and shown(tab) == melody
+    expect tab.value("Your tune") == "G4 C E5" and tab.is_disabled("Undo")
+  }
+}
+
+test "a shift stops at 36 either way" {
+  (start, button, melody) = each((35, "Higher", "C3 B12"), (-35, "Lower", "C-3 B6"))
+  tab = open_with_tune("")
+  tab.store(:local, "tune", `{"text":"C0 B9","shift":` + "{start}}")
+  tab.click(button)
+  expect shown(tab) == melody and tab.is_disabled(button)
+}
+
+test "Play and the wind's share follow the shifted tune" {
+  tab = open_with_tune("C D E")
+  play_for(tab, 15s)
+  (share, struck) = (tab.texts(css(".share")), heard().size)
+  tab.type("Your tune", "B4 C# D#5")
+  expect tab.texts(css(".share")) != share
+  tab.click("Higher")
+  expect tab.texts(css(".share")) == share
+  tab.click("Play your tune")
+  wait(2s)
+  expect heard()[struck..] == ["C5", "D5", "E5"]
+}
+
+test "a shift outlasts an edit, a song that's refused, a new key, Undo and a reload" {
+  tab = open_with_tune("C E")
+  tab.click("Higher")
+  for text in ["la", "B4 E"] { tab.type("Your tune", text) }
+  for button in ["Westminster", "Keep mine", "Hang tubes"] { tab.click(button) }
+  tab.type("Key", "G")
+  tab.click("Undo")
+  tab.reload()
+  tab.click("Favor a tune")
+  expect shift_shown(tab) == "Up 1 semitone" and shown(tab) == "C5 F5"
+}
+
+test "emptying the text returns the shift to zero" {
+  tab = open_with_tune("C E")
+  tab.click("Higher")
+  for text in [each("", " \n"), "C E"] { tab.type("Your tune", text) }
+  expect shift_shown(tab) == "No shift" and shown(tab) == "C5 E5"
+}
+
+test "a tune from before there were shifts has none" {
+  tab = open_with_tune("C E")
+  tab.click("Higher")
+  tab.store(:local, "tune", `"D G"`)
+  tab.reload()
+  tab.click("Favor a tune")
+  expect shift_shown(tab) == "No shift" and shown(tab) == "D5 G5"
+}
+
+test "two tabs move one tune, and one that slept builds on what it missed" {
+  tab = open_with_tune("C E")
+  other = open_tab("/")
+  for button in ["Favor a tune", "Higher"] { other.click(button) }
+  tab.click("Higher")
+  expect shown(tab) == "D5 F♯5" and shown(other) == "D5 F♯5"
+
+  tab.store(:local, "tune", `{"text":"G A","shift":4}`, is_heard: false)
+  tab.click("Higher")
+  expect tab.value("Your tune") == "G A" and shift_shown(tab) == "Up 5 semitones"
+}
+
+test "edits and shifts that can't be saved still build on each other" {
+  tab = open_with_tune("C E")
+  tab.set_storage_full(true)
+  tab.click("Higher")
+  tab.type("Your tune", "F G")
+  tab.click("Higher")
+  expect shown(tab) == "G5 A5"
 }
