@@ -15,6 +15,16 @@ test "the fullest chime fits a phone, a tablet and a small laptop" {
   }
 }
 
+test "on a phone, the offer is above the suggested order, and the widest shift fits" {
+  tab = open_porch()
+  tab.resize(360, 740)
+  tab.store(:local, "tune", `{"text":"C E A G E C Db0","shift":-36}`)
+  tab.click("Favor a tune")
+  expect tab.is_visible("Down 36 semitones") and not tab.overflows_horizontally(css("html, .panel"))
+  tab.type("Your tune", "C E A G E C C6")
+  expect tab.bounding_box(css(".offer")).y < tab.bounding_box(css(".suggestion")).y
+}
+
 test "a finger's sweep plays the chime" {
   tab = open_porch()
   tab.finger_down(css(".scene"), -140.0, 750.0)

@@ -30,9 +30,9 @@ strong { font: 500 1.35rem var(--font-heading); color: #ffe6bd }
   outline-offset: -1px;
 }
 
-.out-of-reach :global(.note-chip) { color: #ff9d94; outline-style: solid; text-decoration: line-through }
+.out-of-reach :global(.note-chip) { color: #ff9d94; outline-style: solid; border-radius: 2px }
 
-.suggestion {
+.offer, .suggestion {
   display: grid;
   gap: 0.55rem;
   padding: 0.6rem 0.75rem 0.75rem;

@@ -5,6 +5,7 @@ import widgets/dialog
 import ../rules/arranging { Step }
 import ../rules/chime { max_tubes }
 import ../rules/draft { Draft }
+import ../rules/fitting
 import ../rules/notes { Pitch }
 import ../rules/tune { Sheet, Shift, Song, Tune, max_shift }
 import ../state/design
@@ -30,6 +31,7 @@ pub view TunePanel() {
     <LinkedNotes melody={@parsed.notes}/>
     <OutOfReach pitches={@parsed.out_of_reach()}/>
     <MissingTubes parsed={@parsed}/>
+    <Fitting sheet={@sheet}/>
   }
   if @steps.is_empty() {
     <p class="muted">
@@ -148,6 +150,35 @@ view MissingTubes(parsed: Tune) {
     } else if parsed.is_in_reach() {
       <p>"This tune needs more than the chime's {max_tubes} hooks."</p>
     }
+  </div>
+}
+
+view Fitting(sheet: Sheet) {
+  live fit = fitting.fit(sheet, @typed.value.shift, design.order)
+
+  match @fit {
+    :settled => {}
+    :offer(shift) => <Offer shift={shift} moved={sheet.tune(shift, design.order)}/>
+    :unreachable => <p>"No shift brings this tune within reach."</p>
+  }
+}
+
+view Offer(shift: Shift, moved: Tune) {
+  missing = moved.missing_from(design.order)
+
+  <div class="offer">
+    <p>
+      <strong>{describe(shift)}</strong>
+      " fits best. "
+      if missing.is_empty() {
+        "Every note would have a tube."
+      } else {
+        "It would leave {missing.map(notes.name).join(", ")} without a tube."
+      }
+    </p>
+    <button class="primary" on.click={@typed.change(it => it.set_shift(shift))}>
+      "Move the tune"
+    </button>
   </div>
 }
 

@@ -255,3 +255,66 @@ test "edits and shifts that can't be saved still build on each other" {
   tab.click("Higher")
   expect shown(tab) == "G5 A5"
 }
+
+fn offered(tab: BrowserTab) -> Text? { tab.texts(css(".offer p")).first() }
+
+test "a songbook's tune is moved up an octave, and stays there until a song is taken" {
+  tab = open_with_tune("C4 E4 G4 C5 G4 E4 C4")
+  expect offered(tab) == "Up 12 semitones fits best. Every note would have a tube."
+  tab.click("Move the tune")
+  expect hung(tab) == "C5 D5 E5 G5 A5 C6" and tab.is_disabled("Undo")
+  if each(false, true) {
+    tab.reload()
+    tab.click("Favor a tune")
+  }
+
+  expect shift_shown(tab) == "Up 12 semitones" and tab.value("Your tune") == "C4 E4 G4 C5 G4 E4 C4"
+  expect shown(tab) == "C5 E5 G5 C6 G5 E5 C5" and score(tab) == "2 of 6"
+  expect tab.is_visible("This order would make it 6 of 6")
+  expect offered(tab) is none and tab.count(css(".reach, .out-of-reach")) == 0
+
+  for button in ["Westminster", "Replace it"] { tab.click(button) }
+  expect shift_shown(tab) == "No shift" and shown(tab) == Song.westminster.text
+}
+
+test "a tune of letters is offered the nearer of two shifts, and again once it's left" {
+  tab = open_with_tune("G A B D E D B A G")
+  expect tab.is_visible("No tube sounds B5.")
+  expect offered(tab) == "Up 5 semitones fits best. Every note would have a tube."
+  tab.click("Move the tune")
+  expect shown(tab) == "C5 D5 E5 G5 A5 G5 E5 D5 C5" and score(tab) == "8 of 8"
+  tab.click("Higher")
+  expect shift_shown(tab) == "Up 6 semitones"
+  expect offered(tab) == "Up 5 semitones fits best. Every note would have a tube."
+  tab.click("As written")
+  expect shown(tab) == "G5 A5 B5 D5 E5 D5 B5 A5 G5" and score(tab) == "4 of 8"
+}
+
+test "an offer names what would still be missing, which can then be hung" {
+  tab = open_with_tune("D4 G4 B4 G4 B4 A4 G4 E4 D4")
+  expect offered(tab) == "Up 12 semitones fits best. It would leave B5 without a tube."
+  tab.click("Move the tune")
+  expect shown(tab) == "D5 G5 B5 G5 B5 A5 G5 E5 D5"
+  tab.click("Hang what's missing")
+  expect hung(tab) == "C5 D5 E5 G5 A5 C6 B5"
+}
+
+test "one note gets an offer, and so do two octaves, but three can't be brought within reach" {
+  tab = open_with_tune("C#5")
+  expect offered(tab) == "Up 1 semitone fits best. Every note would have a tube."
+  tab.type("Your tune", "G3 G5")
+  expect offered(tab) == "Up 12 semitones fits best. It would leave G4, G6 without a tube."
+  expect not tab.is_visible("No shift brings this tune within reach.")
+  tab.type("Your tune", "C3 C6")
+  expect offered(tab) is none and tab.is_visible("No shift brings this tune within reach.")
+}
+
+test "the offer follows the chime's key, and can be to go back" {
+  tab = open_with_tune("C5 D5 E5")
+  for button in ["Higher", "Hang tubes"] { tab.click(button) }
+  tab.type("Key", "G")
+  tab.click("Favor a tune")
+  expect offered(tab) == "Down 5 semitones fits best. Every note would have a tube."
+  tab.click("Undo")
+  expect offered(tab) == "No shift fits best. Every note would have a tube."
+}
