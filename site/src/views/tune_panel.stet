@@ -130,11 +130,11 @@ view LinkedNotes(melody: [Pitch]) {
   </div>
 }
 
+fn listed(pitches: [Pitch]) -> Text { pitches.map(notes.name).join(", ") }
+
 view OutOfReach(pitches: [Pitch]) {
   if pitches.is_empty() { return }
-  <p class="danger reach">
-    "Out of reach: {pitches.map(notes.name).join(", ")}. Tubes only go from G4 to G6."
-  </p>
+  <p class="danger reach">"Out of reach: {listed(pitches)}. Tubes only go from G4 to G6."</p>
 }
 
 view MissingTubes(parsed: Tune) {
@@ -144,9 +144,13 @@ view MissingTubes(parsed: Tune) {
   <div class="row lacking">
     <p class="warning">"No tube sounds {missing.map(notes.name).join(" or ")}."</p>
     if parsed.completed(design.order) is some(order) {
+      taken_down = design.order.filter(note => not order.has(note))
       <button class="small end" on.click={design.change(it => it.rehang(order))}>
         "Hang what's missing"
       </button>
+      if not taken_down.is_empty() {
+        <p>"Hanging what's missing takes down {listed(taken_down)}."</p>
+      }
     } else if parsed.is_in_reach() {
       <p>"This tune needs more than the chime's {max_tubes} hooks."</p>
     }
@@ -173,7 +177,7 @@ view Offer(shift: Shift, moved: Tune) {
       if missing.is_empty() {
         "Every note would have a tube."
       } else {
-        "It would leave {missing.map(notes.name).join(", ")} without a tube."
+        "It would leave {listed(missing)} without a tube."
       }
     </p>
     <button class="primary" on.click={@typed.change(it => it.set_shift(shift))}>

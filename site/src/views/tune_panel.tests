@@ -56,6 +56,17 @@ test "a song's missing tubes are named, and hung in one press" {
   expect hung(tab) == "C5 D5 E5 G5 A5 C6 G4 A4" and tab.count(css(".lacking")) == 0
 }
 
+test "the tubes that would make way for the missing ones are named first" {
+  tab = open_with_tune("A F B")
+  expect tab.texts(css(".lacking p")) == ["No tube sounds F5 or B5."]
+  tab.type("Your tune", "A F B G4 A4")
+  expect tab.is_visible("Hanging what's missing takes down G5, C6.")
+  tab.type("Your tune", "A F B G4")
+  expect tab.is_visible("Hanging what's missing takes down C6.")
+  tab.click("Hang what's missing")
+  expect hung(tab) == "C5 D5 E5 G5 A5 G4 F5 B5"
+}
+
 test "one song's tubes don't change the next song" {
   tab = open_with_tune("")
   for button in ["Amazing Grace", "Hang what's missing", "Oh! Susanna"] { tab.click(button) }
