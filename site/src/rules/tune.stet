@@ -12,6 +12,7 @@ pub data Sheet { written: List<Written>, skipped: List<Text> }
 
 // A note as it was typed. `semitone` counts up from C, and C♭ is -1.
 pub data Written { semitone: Int, octave: Int? }
+  where -1 <= semitone <= 12 and 0 <= (octave else 0) <= 9
 
 // A tune once it's been shifted, and matched to some tubes.
 pub data Tune { notes: List<Pitch> }
@@ -54,15 +55,15 @@ fn read_word(word: [u8]) -> List<Written>? {
 }
 
 // It's none if there's no octave.
-fn Written.exact(self) -> Pitch? { 12 * ((try @octave) + 1) + @semitone }
+fn Written.exact(self, shift: Shift) -> Pitch? { 12 * ((try @octave) + 1) + @semitone + shift }
 
 // A note that isn't exact means the lowest hung tube of that name, or else the one in the fifth
 // octave. The tubes that the tune has `asked_for` by their octaves may be about to be hung, which
 // mustn't change it. So of those, the fifth octave's always counts, and the others never do.
-fn Written.note(self, hung: [Note], asked_for: [Pitch]) -> Pitch {
-  if @exact() is some(note) { return note }
+fn Written.note(self, shift: Shift, hung: [Note], asked_for: [Pitch]) -> Pitch {
+  if @exact(shift) is some(note) { return note }
 
-  semitone = @semitone.floor_mod(12)
+  semitone = (@semitone + shift).floor_mod(12)
   usual: Note = 72 + semitone
   lowest = hung.filter(note => note % 12 == semitone and not asked_for.has(note)).min() else usual
   if asked_for.has(usual) { min(lowest, usual) } else { lowest }
@@ -70,16 +71,14 @@ fn Written.note(self, hung: [Note], asked_for: [Pitch]) -> Pitch {
 
 // The tune is read again after a suggestion is taken, and each note has to mean what it did.
 pub proof fn ignores_hanging_order(
-  semitone: Int,
-  octave: Int?,
+  written: Written,
+  shift: Shift,
   hung: [Note],
   rehung: [Note],
   asked_for: [Pitch],
 ) {
-  require -1 <= semitone <= 12, 0 <= (octave else 0) <= 9
   require is_permutation(hung, rehung)
-  claim Written { semitone, octave }.note(hung, asked_for)
-    == Written { semitone, octave }.note(rehung, asked_for)
+  claim written.note(shift, hung, asked_for) == written.note(shift, rehung, asked_for)
 }
 
 pub fn Sheet.read(text: Str) -> Sheet {
@@ -106,9 +105,8 @@ pub fn Sheet.tune(self, shift: Shift, hung: [Note]) -> Tune {
     }
   }
 
-  shifted = @written.map(it => Written { ..it, semitone: it.semitone + shift })
-  asked_for = shifted.filter_map(it => it.exact())
-  Tune { notes: shifted.map(it => it.note(hung, asked_for)) }
+  asked_for = @written.filter_map(it => it.exact(shift))
+  Tune { notes: @written.map(it => it.note(shift, hung, asked_for)) }
 }
 
 // The tune keeps its shape: two notes with octaves are as far apart at any shift, on any tubes.
