@@ -15,12 +15,27 @@ spec fn tubeless(sheet: Sheet, shift: Shift, hung: [Note]) -> Int {
   range_list(67, 92).count(note => sheet.tune(shift, hung).notes.has(note) and not hung.has(note))
 }
 
+// Ties go to whole octaves, then to the shift nearest zero, then upward.
+spec fn wins_tie(a: Shift, b: Shift) -> Bool {
+  if (a % 12 == 0) != (b % 12 == 0) { return a % 12 == 0 }
+  if a.abs() != b.abs() { a.abs() < b.abs() } else { a >= b }
+}
+
 pub fn fit(sheet: Sheet, present: Shift, hung: [Note]) -> Fit {
   // An offered shift is within reach, and no other that is leaves fewer notes without a tube.
   claim if result is :offer(offered) {
     fits(sheet, offered, hung) and every other: Shift {
       if fits(sheet, other, hung) {
         tubeless(sheet, offered, hung) <= tubeless(sheet, other, hung)
+      }
+    }
+  }
+
+  claim if result is :offer(offered) {
+    every other: Shift {
+      if fits(sheet, other, hung)
+          and tubeless(sheet, offered, hung) == tubeless(sheet, other, hung) {
+        wins_tie(offered, other)
       }
     }
   }
@@ -56,14 +71,30 @@ fn try_shift(sheet: Sheet, shift: Shift, hung: [Note]) -> Trial? {
   Trial { shift, missing: moved.missing_from(hung).size }
 }
 
-// The lowest is best. Ties go to whole octaves, then to the shift nearest zero, then upward.
+// The lowest is best.
 fn Trial.rank(self) -> (Int, Bool, Int, Bool) {
   (@missing, @shift % 12 != 0, @shift.abs(), @shift < 0)
 }
 
+// Whether this is the best of the shifts below `end`, or none if none of them fits.
+spec fn leads(best: Trial?, end: Int, sheet: Sheet, hung: [Note]) -> Bool {
+  leader = best else return every other in -36..end { not fits(sheet, other, hung) }
+  fits(sheet, leader.shift, hung)
+    and leader.missing == tubeless(sheet, leader.shift, hung)
+    and every other in -36..end {
+      not fits(sheet, other, hung)
+        or leader.missing < tubeless(sheet, other, hung)
+        or (leader.missing == tubeless(sheet, other, hung) and wins_tie(leader.shift, other))
+    }
+}
+
 fn best_trial(sheet: Sheet, hung: [Note]) -> Trial? {
+  claim leads(result, 37, sheet, hung)
+
   var best: Trial? = none
   for shift in -max_shift..=max_shift {
+    invariant leads(best, shift, sheet, hung)
+
     trial = try_shift(sheet, shift, hung) else continue
     if best is some(leader) and leader.rank() < trial.rank() { continue }
     best = trial
