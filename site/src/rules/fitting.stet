@@ -93,6 +93,7 @@ fn best_trial(sheet: Sheet, hung: [Note]) -> Trial? {
 
   var best: Trial? = none
   for shift in -max_shift..=max_shift {
+    // It's the best of the shifts that have been tried so far.
     invariant leads(best, shift, sheet, hung)
 
     trial = try_shift(sheet, shift, hung) else continue
