@@ -42,8 +42,19 @@ Hang some tubes, fan a breeze through them, and learn which melodies their arran
 **A suggested order never puts fewer of the tune's consecutive notes side by side.**
 
 - *Proved:* A suggested order has the same tubes, with strictly more of the tune's steps side by side, and no order of those tubes has more. If there's no suggestion, no order beats the current one.
-- *Proved:* Rehanging takes any order of three to eight different notes, as every suggestion is, and changes nothing for any other. It keeps the scale, the metal and each tube's hanging point, and hangs a new tube from its sweet spot. A typed note means the same tube in any order.
+- *Proved:* Rehanging takes any order of three to eight different notes, as every suggestion is, and changes nothing for any other. It keeps the scale, the key, the metal and each tube's hanging point, and hangs a new tube from its sweet spot. A typed note means the same tube in any order, whatever the shift.
 - *Only tested:* Splitting the typed text into notes, that hanging what's missing doesn't change them, and that the panel shows the suggestion and its button hangs it.
+
+**Moving never changes a shape.**
+
+- *Proved:* A change of key leaves any two tubes the same number of semitones apart, and keeps the order, the scale, the metal and the hanging points. It makes the smallest move that reaches the key within G4 to G6, downward on a tie, and changes nothing if there's none.
+- *Proved:* A note that's read with an octave is exactly that pitch plus the shift, so any two stay the same distance apart, on any tubes. One without is within reach, and has the shifted name. Setting a shift leaves the text alone.
+- *Only tested:* Which tube of that name it is. That the page's controls ask for those moves and show them, when the shift returns to zero, and that a key and a shift are saved and older saves open.
+
+**An offered shift puts every note within reach, and no other that does leaves fewer notes without a tube.**
+
+- *Proved:* Just that, among the shifts of up to 36 either way, with each different note counted once and ties going as above. There's an offer exactly when some shift would do better than the present one, and a tune is found unreachable exactly when no shift brings it within reach.
+- *Only tested:* That the panel shows that answer, names the notes that would be missing, and takes the offered shift.
 
 It's also proved that a chime has three to eight tubes, each with its own note, and that the mallet wakes the speaker before it sounds. Everything else is only tested, including the pitches, the ring times, the favorite phrases, and that the wind tends to go from a tube to its neighbor. No test listens to the audio itself.
 
@@ -58,6 +69,7 @@ No proof rules out a panic, and most say nothing of a call that has one. Those a
 - The map numbers its most frequent arrows, where there's room clear of the tubes and the other numbers. Pick a tube, or open All counts, for the rest.
 - The last tube hangs beside the first. A repeated note in a tune counts for no order.
 - A typed note with no octave means the lowest hung tube of that name, or else the one in the fifth octave. Of the tubes that the tune names with an octave, the fifth octave's counts as hung and the others don't. So `G G4` is two notes, both before and after what's missing is hung.
+- Text that's only spaces counts as emptied, and the shift's buttons show once there's some text. An offer's shift counts from the tune as written, and not from the present shift.
 - A tune has at most 400 characters, and a longer paste is cut short. A small b straight after a letter is a flat, so `gab` is G A♭, and `GAB` is three notes.
 - If the hooks run out, "Hang what's missing" takes down tubes that the tune doesn't use, the last first. It names them before it's pressed.
 - The chime and the tune are kept in the browser. The records and Undo last until a reload, and Undo doesn't take back Clear.
