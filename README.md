@@ -6,6 +6,10 @@ Hang some tubes, fan a breeze through them, and learn which melodies their arran
     stet test
     stet prove
 
+## A question for the owner
+
+**May keeping semitones apart cost the tune a step?** For now it may not. The ticket ranks orders by fewest sour pairs first, but SPEC.md says that a suggestion never has fewer steps side by side, and the ticket doesn't lift that rule. So on Hirajōshi in C, `D Eb` is offered an order that parts G5 from A♭5, and leaves D5 beside E♭5.
+
 ## Using it
 
 - **Fan it.** Turn the sound on, and sweep the pointer or a finger across the porch, or press Gust.
@@ -14,6 +18,15 @@ Hang some tubes, fan a breeze through them, and learn which melodies their arran
 - **Watch the arrows.** They count which note follows which, and the phrases that come back most are listed under them. Skip five minutes to fill them in quickly.
 - **Favor a tune.** Type some notes, such as `C E A G`, and take the hanging order that's suggested. A sample song asks before it replaces your own tune.
 - **Move the tune.** Lower and Higher shift it by a semitone, and the page offers the shift that fits your tubes best.
+- **Keep semitones apart.** Tick the box by the score, and the suggested order parts the neighbors that sound sour together.
+
+## Sour pairs
+
+- A sour pair is two tubes that hang side by side and are exactly one semitone apart, so C5 and B5 aren't one.
+- While "Keep semitones apart" is ticked, the suggestion is chosen from the orders that have at least as many of the tune's steps side by side as now. It has the fewest sour pairs, and then the most steps. Ticked or not, the first tube stays, and ties go to the order that moves the fewest tubes.
+- It's suggested if it has fewer sour pairs than now, or as many and more steps. A tune with no steps gets no suggestion.
+- While it's ticked, the panel names the sour pairs that hang now, even with no tune. It names a suggestion's too, as still together or newly together, since one sour pair may be traded for another.
+- The box starts unticked, and is kept in the browser apart from the chime and the tune. Songs, edits and Undo leave it alone, and ticking it moves no tube.
 
 ## Keys and shifts
 
