@@ -172,8 +172,11 @@ view Offer(shift: Shift, moved: Tune) {
 
   <div class="offer">
     <p>
-      <strong>{describe(shift)}</strong>
-      " fits best. "
+      if shift == 0 {
+        "The tune fits best " <strong>"as written"</strong> ". "
+      } else {
+        <strong>{describe(shift)}</strong> " fits best. "
+      }
       if missing.is_empty() {
         "Every note would have a tube."
       } else {

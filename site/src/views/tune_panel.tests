@@ -327,5 +327,13 @@ test "the offer follows the chime's key, and can be to go back" {
   tab.click("Favor a tune")
   expect offered(tab) == "Down 5 semitones fits best. Every note would have a tube."
   tab.click("Undo")
-  expect offered(tab) == "No shift fits best. Every note would have a tube."
+  expect offered(tab) == "The tune fits best as written. Every note would have a tube."
+}
+
+test "an offer to go back says that the tune fits best as written" {
+  tab = open_with_tune("C D E")
+  tab.click("Higher")
+  expect offered(tab) == "The tune fits best as written. Every note would have a tube."
+  tab.click("Move the tune")
+  expect shift_shown(tab) == "No shift" and shown(tab) == "C5 D5 E5" and offered(tab) is none
 }
