@@ -55,6 +55,18 @@ pub fn side_by_side(order: [Note], tune: [Pitch]) -> Int {
   count
 }
 
+// A sour pair is two neighbors that are a semitone apart. This has the lower note of each, going
+// round from the first tube.
+pub fn sour_pairs(order: [Note]) -> List<Note> {
+  var found = List<Note>()
+  for place, note in order {
+    next = if place + 1 < order.size { order[place + 1] } else { order[0] }
+    if (note - next).abs() == 1 { found.push(min(note, next)) }
+  }
+
+  found
+}
+
 // A better order for the same tubes, or none if there isn't one.
 pub fn suggest(order: [Note], tune: [Pitch]) -> List<Note>? {
   claim if result is some(better) { side_by_side(better, tune) > side_by_side(order, tune) }

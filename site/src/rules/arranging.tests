@@ -39,3 +39,10 @@ test "a step that's out of reach counts, and no order joins it or the notes on e
   expect side_by_side([72, 74, 76, 79], [72, 60, 74, 92, 76]) == 0
   expect suggest([72, 74, 76, 79], [72, 60, 76, 168, -25]) is none
 }
+
+test "a sour pair is side by side and just one semitone apart, either way round" {
+  expect sour_pairs([72, 74, 75, 80, 79, 84]) == [74, 79]
+  expect sour_pairs([77, 78, 79, 84]) == [77, 78]
+  expect sour_pairs([76, 79, 72, 83, 77]) == [76]
+  expect sour_pairs([72, 85, 73, 79]).is_empty()
+}

@@ -6,7 +6,7 @@ import ../rules/arranging { Step }
 import ../rules/chime { max_tubes }
 import ../rules/draft { Draft }
 import ../rules/fitting
-import ../rules/notes { Pitch }
+import ../rules/notes { Note, Pitch }
 import ../rules/tune { Sheet, Shift, Song, Tune, max_shift }
 import ../state/design
 import ../state/recording
@@ -14,6 +14,7 @@ import ./note_colors { Chip }
 import ./play_button { PlayButton }
 
 live typed = storage.slot("tune", Draft(""), from_text: draft.from_saved, to_text: draft.to_saved)
+live keeps_apart = storage.slot("semitones-apart", false)
 
 pub view TunePanel() {
   live sheet = Sheet.read(@typed.value.text)
@@ -37,6 +38,7 @@ pub view TunePanel() {
     <p class="muted">
       "The striker tends to go from a tube to its neighbor. Give it two or more different notes, and get the hanging order that suits them best."
     </p>
+    <Semitones/>
   } else {
     <Advice melody={@parsed.notes} step_count={@steps.size}/>
     <WindShare steps={@steps}/>
@@ -189,6 +191,27 @@ view Offer(shift: Shift, moved: Tune) {
   </div>
 }
 
+fn listed_pairs(lower_notes: [Note]) -> Text {
+  lower_notes.map(lower => "{notes.name(lower)} and {notes.name(lower + 1)}").join("; ")
+}
+
+view Semitones() {
+  live sour = arranging.sour_pairs(design.order)
+
+  <label>
+    <input type="checkbox" checked={@keeps_apart.value} on.change={@keeps_apart.set(checked)}/>
+    "Keep semitones apart"
+  </label>
+  if not @keeps_apart.value { return }
+  <p class="sour" class.warning={not @sour.is_empty()} role="status">
+    match @sour.size {
+      0 => "No sour pair hangs now."
+      1 => "1 sour pair hangs now: {listed_pairs(@sour)}."
+      else => "{@sour.size} sour pairs hang now: {listed_pairs(@sour)}."
+    }
+  </p>
+}
+
 view Advice(melody: [Pitch], step_count: Int) {
   live suggested = arranging.suggest(design.order, melody)
 
@@ -199,6 +222,7 @@ view Advice(melody: [Pitch], step_count: Int) {
     </p>
     <PlayButton melody={melody} name="your tune"/>
   </div>
+  <Semitones/>
   if @suggested is some(order) {
     <div class="suggestion">
       <p>

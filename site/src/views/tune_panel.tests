@@ -1,6 +1,8 @@
+import json
 import test_tabs { BrowserTab, css, open_tab, wait }
 import ../audio/speaker { Speaker }
 import ../helpers { SilentSpeaker, heard, hung, open_porch, play_for }
+import ../rules/chime { Chime }
 
 with test_tabs, Speaker = SilentSpeaker {}
 
@@ -336,4 +338,60 @@ test "an offer to go back says that the tune fits best as written" {
   expect offered(tab) == "The tune fits best as written. Every note would have a tube."
   tab.click("Move the tune")
   expect shift_shown(tab) == "No shift" and shown(tab) == "C5 D5 E5" and offered(tab) is none
+}
+
+const apart = "Keep semitones apart"
+const hirajoshi = "C5 D5 E♭5 G5 A♭5 C6"
+
+fn open_with_tubes(tubes: Str, text: Str) -> BrowserTab {
+  var saved = Chime(:hirajoshi, :aluminum)
+  saved.rehang(Sheet.read(tubes).tune(0, []).notes.filter_map(pitch => Note.of(pitch)))
+  tab = open_with_tune(text)
+  tab.store(:local, "chime", json.encode(saved))
+  expect hung(tab) == tubes
+  tab
+}
+
+fn sour_now(tab: BrowserTab) -> Text? { tab.texts(css(".sour")).first() }
+
+test "the sour pairs are named while the box is ticked, with or without a tune, and no tube moves" {
+  (tubes, words) = each(
+    (hirajoshi, "2 sour pairs hang now: D5 and E♭5; G5 and A♭5."),
+    ("E5 G5 C5 B5 F5", "1 sour pair hangs now: E5 and F5."),
+    ("E5 G5 F5 C6", "No sour pair hangs now."),
+  )
+  tab = open_with_tubes(tubes, each("", "E G C"))
+  expect not tab.is_checked(apart) and sour_now(tab) is none
+  tab.click(apart)
+  expect sour_now(tab) == words and hung(tab) == tubes and tab.is_disabled("Undo")
+  tab.click(apart)
+  expect sour_now(tab) is none
+}
+
+test "the box outlasts edits, a song, a new scale, Undo and a reload" {
+  tab = open_with_tune("C E")
+  tab.click(apart)
+  for text in ["D G", ""] { tab.type("Your tune", text) }
+  for button in ["Westminster", "Higher", "Hang tubes"] { tab.click(button) }
+  for scale in ["Major", "Blues"] { tab.type("Scale", scale) }
+  tab.click("Undo")
+  if each(false, true) { tab.reload() }
+  tab.click("Favor a tune")
+  expect tab.is_checked(apart) and sour_now(tab) == "2 sour pairs hang now: E5 and F5; B5 and C6."
+}
+
+test "two tabs share the box" {
+  tab = open_with_tune("C E")
+  other = open_tab("/")
+  for control in ["Favor a tune", apart] { other.click(control) }
+  expect tab.is_checked(apart)
+  tab.click(apart)
+  expect not other.is_checked(apart)
+}
+
+test "the box works when it can't be saved" {
+  tab = open_with_tune("C E")
+  tab.set_storage_full(true)
+  for control in [apart, "Hang tubes", "Favor a tune"] { tab.click(control) }
+  expect tab.is_checked(apart) and sour_now(tab) == "No sour pair hangs now."
 }
