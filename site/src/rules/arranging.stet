@@ -67,9 +67,13 @@ pub fn sour_pairs(order: [Note]) -> List<Note> {
   found
 }
 
-// A better order for the same tubes, or none if there isn't one.
-pub fn suggest(order: [Note], tune: [Pitch]) -> List<Note>? {
-  claim if result is some(better) { side_by_side(better, tune) > side_by_side(order, tune) }
+// A better order for the same tubes, or none if there isn't one. If it `keeps_apart` semitones,
+// fewer sour pairs come before more steps, among the orders that have as many steps as this one.
+pub fn suggest(order: [Note], tune: [Pitch], keeps_apart: Bool = false) -> List<Note>? {
+  claim if result is some(better) { side_by_side(better, tune) >= side_by_side(order, tune) }
+  claim if not keeps_apart and result is some(better) {
+    side_by_side(better, tune) > side_by_side(order, tune)
+  }
 
   // Taking a suggestion never loses a tube or doubles one, and `Chime.rehang` never refuses it.
   claim if result is some(better) { is_permutation(better, order) }
@@ -77,23 +81,27 @@ pub fn suggest(order: [Note], tune: [Pitch]) -> List<Note>? {
 
   // No order beats the one that's suggested, or the current one if none is.
   claim every other: List<Note> {
-    if is_hangable(order) and is_permutation(other, order) {
+    if not keeps_apart and is_hangable(order) and is_permutation(other, order) {
       side_by_side(other, tune) <= side_by_side(result else order, tune)
     }
   }
 
+  if steps(tune).is_empty() { return none }
+
   // Turning the whole circle changes nothing, so the first tube stays where it is.
-  judge = Judge(order, tune)
+  judge = Judge(order, tune, keeps_apart)
   best = best_order(order, settled: 1, judge: judge)
   prove every other: List<Note> {
-    if is_hangable(order) and is_permutation(other, order) {
+    if not keeps_apart and is_hangable(order) and is_permutation(other, order) {
       side_by_side(other, tune) <= side_by_side(best, tune)
     }
   } by {
     search_is_enough(order, tune, judge, best, other)
   }
 
-  if side_by_side(best, tune) > side_by_side(order, tune) { best } else { none }
+  gained = side_by_side(best, tune) - side_by_side(order, tune)
+  is_sweeter = keeps_apart and sour_pairs(best).size < sour_pairs(order).size
+  if gained > 0 or (gained == 0 and is_sweeter) { best } else { none }
 }
 
 // Tries every way to hang the tubes after the first `settled`. With eight tubes there are 5,040.
@@ -138,12 +146,17 @@ spec fn is_reordering(other: [Note], order: [Note], settled: Int) -> Bool {
 }
 
 // Compares orders in a time that doesn't grow with the tune. `steps_between` counts the tune's
-// steps between each two notes, in either direction.
-type Judge { current: List<Note>, steps_between: List<List<Int>> }
+// steps between each two notes, in either direction, and `joined_now` is the current order's score.
+type Judge {
+  current: List<Note>,
+  joined_now: Int,
+  keeps_apart: Bool,
+  steps_between: List<List<Int>>,
+}
   claim @steps_between.size > notes.highest
   claim every row in @steps_between { row.size > notes.highest }
 
-fn Judge.new(current: [Note], tune: [Pitch]) -> Judge {
+fn Judge.new(current: [Note], tune: [Pitch], keeps_apart: Bool) -> Judge {
   claim result.has_counted(steps_in(tune))
 
   var steps_between = List.filled(notes.highest + 1, List.filled(notes.highest + 1, 0))
@@ -154,7 +167,7 @@ fn Judge.new(current: [Note], tune: [Pitch]) -> Judge {
     steps_between[step.to][step.from] += 1
   }
 
-  Judge { current, steps_between }
+  Judge { current, joined_now: side_by_side(current, tune), keeps_apart, steps_between }
 }
 
 spec fn Judge.has_counted(self, taken: [Step]) -> Bool {
@@ -181,17 +194,20 @@ spec fn links(order: [Note]) -> [Step] {
   })
 }
 
-// Of two orders that suit the tune equally, the better one leaves more tubes where they are.
-fn Judge.merit(self, order: [Note]) -> (Int, Int) {
-  claim result.0 == @joined(order)
+// An order that loses steps is worse than any that doesn't. Then the better one has fewer sour
+// pairs, if they matter, then more steps, and then leaves more tubes where they are.
+fn Judge.merit(self, order: [Note]) -> (Bool, Int, Int, Int) {
+  claim result.2 == @joined(order)
 
-  var joined = 0, unmoved = 0
+  var sour = 0, joined = 0, unmoved = 0
   for place, note in order {
     invariant joined == links(order)[..place].sum(link => @steps_between[link.from][link.to])
 
-    joined += @steps_between[note][order[(place + 1) % order.size]]
+    next = order[(place + 1) % order.size]
+    if @keeps_apart and (note - next).abs() == 1 { sour += 1 }
+    joined += @steps_between[note][next]
     if note == @current[place] { unmoved += 1 }
   }
 
-  (joined, unmoved)
+  (joined >= @joined_now, -sour, joined, unmoved)
 }

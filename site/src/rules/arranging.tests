@@ -46,3 +46,65 @@ test "a sour pair is side by side and just one semitone apart, either way round"
   expect sour_pairs([76, 79, 72, 83, 77]) == [76]
   expect sour_pairs([72, 85, 73, 79]).is_empty()
 }
+
+test "semitones aren't parted for a tune with no steps, but are for steps that no order joins" {
+  expect suggest([76, 77, 79, 84], [], keeps_apart: true) is none
+  expect suggest([76, 77, 79, 84], [79, 79], keeps_apart: true) is none
+  expect suggest([76, 77, 79, 84], [60, 74], keeps_apart: true) == some([76, 79, 77, 84])
+}
+
+test "semitones aren't parted if that would lower the score" {
+  expect suggest([76, 77, 79, 84], [76, 77], keeps_apart: true) is none
+}
+
+// Tubes from a narrow range, so that many are a semitone apart, and a tune that mostly uses them.
+fn crowded_case(seed: Int, tube_count: Size) -> (List<Note>, List<Pitch>) {
+  var rng = random.new(seed)
+  pool = rng.sample(notes.all()[..10], tube_count + 1)
+  tune = List.filled_by([2, 3, 6, 20][seed % 4], _ => Int(pool[rng.below(pool.size)]))
+  (pool[..tube_count], tune)
+}
+
+fn plain_rank(order: [Note], tune: [Pitch]) -> (Int, Int) {
+  (-order.count(note => are_neighbors(order, note, note + 1)), side_by_side(order, tune))
+}
+
+fn unmoved(other: [Note], order: [Note]) -> Int {
+  order.count(note => other.find(note) == order.find(note))
+}
+
+test "with semitones kept apart, the suggestion is the best that loses no steps, and moves least" {
+  (order, tune) = crowded_case(each(0..12), each(3..=8))
+  suggested = suggest(order, tune, keeps_apart: true)
+  chosen = suggested else order
+  best = all_orders(order[1..])
+    .map(rest => order[..1] + rest)
+    .filter(other => side_by_side(other, tune) >= side_by_side(order, tune))
+    .filter(other => other == order or tune.any(note => note != tune[0]))
+    .map(other => (plain_rank(other, tune), unmoved(other, order)))
+    .max()
+
+  expect best == some((plain_rank(chosen, tune), unmoved(chosen, order)))
+  expect (suggested is none) == (chosen == order)
+}
+
+// The orders as the search has always met them, which settles the last ties.
+fn orders_in_turn(order: [Note], settled: Size) -> List<List<Note>> {
+  if settled == order.size { return [order] }
+  var found = List<List<Note>>()
+  for place in settled..order.size {
+    var swapped: List<Note> = copy order
+    swapped.swap(settled, place)
+    found.append(orders_in_turn(swapped, settled + 1))
+  }
+
+  found
+}
+
+test "unless semitones are kept apart, a suggestion goes by steps alone, down to the last tie" {
+  (order, tune) = crowded_case(each(0..12), each(3..=8))
+  best = orders_in_turn(order, 1)
+    .sorted_by(other => (-side_by_side(other, tune), -unmoved(other, order)))[0]
+
+  expect suggest(order, tune) == if best == order { none } else { some(best) }
+}
