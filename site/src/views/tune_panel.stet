@@ -213,31 +213,62 @@ view Semitones() {
 }
 
 view Advice(melody: [Pitch], step_count: Int) {
-  live suggested = arranging.suggest(design.order, melody)
+  live score = arranging.side_by_side(design.order, melody)
+  live suggested = arranging.suggest(design.order, melody, keeps_apart: @keeps_apart.value)
 
   <div class="row">
     <p class="score" role="status">
-      <strong>"{arranging.side_by_side(design.order, melody)} of {step_count}"</strong>
+      <strong>"{@score} of {step_count}"</strong>
       " steps side by side"
     </p>
     <PlayButton melody={melody} name="your tune"/>
   </div>
   <Semitones/>
   if @suggested is some(order) {
+    promised = arranging.side_by_side(order, melody)
     <div class="suggestion">
       <p>
-        "This order would make it "
-        <strong>"{arranging.side_by_side(order, melody)} of {step_count}"</strong>
+        if promised == @score {
+          "This order would keep it at "
+        } else {
+          "This order would make it "
+        }
+        <strong>"{promised} of {step_count}"</strong>
       </p>
       <div class="chips">
         for note in order { <Chip note={note}/> }
       </div>
+      if @keeps_apart.value { <SourPairsLeft order={order}/> }
       <button class="primary" on.click={design.change(it => it.rehang(order))}>
         "Hang them this way"
       </button>
     </div>
   } else {
-    <p class="success">"No other order of these tubes does better."</p>
+    // With the box ticked, an order that was passed over may have more steps, or fewer sour pairs.
+    <p class="success">
+      if not @keeps_apart.value {
+        "No other order of these tubes does better."
+      } else if not arranging.sour_pairs(design.order).is_empty() {
+        "No other order of these tubes has fewer sour pairs and at least this score."
+      } else {
+        "No other order of these tubes has a higher score and no sour pair."
+      }
+    </p>
+  }
+}
+
+// A suggested order may part one sour pair and bring another together.
+view SourPairsLeft(order: [Note]) {
+  sour = arranging.sour_pairs(order)
+  kept = sour.filter(lower => arranging.are_neighbors(design.order, lower, lower + 1))
+  made = sour.filter(lower => not kept.has(lower))
+
+  if sour.is_empty() { <p>"It would have no sour pair."</p> }
+  if not kept.is_empty() {
+    <p class="warning">"Still together: {listed_pairs(kept)}."</p>
+  }
+  if not made.is_empty() {
+    <p class="warning">"Newly together: {listed_pairs(made)}."</p>
   }
 }
 
