@@ -58,8 +58,18 @@ pub fn side_by_side(order: [Note], tune: [Pitch]) -> Int {
 // A sour pair is two neighbors that are a semitone apart. This has the lower note of each, going
 // round from the first tube.
 pub fn sour_pairs(order: [Note]) -> List<Note> {
+  claim every note: Note { result.has(note) == are_neighbors(order, note, note + 1) }
+  claim result.size == sourness(order)
+
   var found = List<Note>()
   for place, note in order {
+    invariant every lower in found { are_neighbors(order, lower, lower + 1) }
+    invariant every link in links(order)[..place] {
+      if link.is_semitone() { found.has(min(link.from, link.to)) }
+    }
+
+    invariant found.size == links(order)[..place].count(link => link.is_semitone())
+
     next = if place + 1 < order.size { order[place + 1] } else { order[0] }
     if (note - next).abs() == 1 { found.push(min(note, next)) }
   }
@@ -67,22 +77,37 @@ pub fn sour_pairs(order: [Note]) -> List<Note> {
   found
 }
 
+spec fn Step.is_semitone(self) -> Bool { @to == @from + 1 or @from == @to + 1 }
+
+spec fn sourness(order: [Note]) -> Int { links(order).count(link => link.is_semitone()) }
+
+// Fewest sour pairs, if they matter, and then most steps. The higher rank is the better.
+spec fn rank(order: [Note], tune: [Pitch], keeps_apart: Bool) -> (Int, Int) {
+  (if keeps_apart { -sourness(order) } else { 0 }, side_by_side(order, tune))
+}
+
 // A better order for the same tubes, or none if there isn't one. If it `keeps_apart` semitones,
 // fewer sour pairs come before more steps, among the orders that have as many steps as this one.
 pub fn suggest(order: [Note], tune: [Pitch], keeps_apart: Bool = false) -> List<Note>? {
-  claim if result is some(better) { side_by_side(better, tune) >= side_by_side(order, tune) }
-  claim if not keeps_apart and result is some(better) {
-    side_by_side(better, tune) > side_by_side(order, tune)
+  claim if result is some(better) {
+    rank(better, tune, keeps_apart) > rank(order, tune, keeps_apart)
   }
+
+  claim if steps_in(tune).is_empty() { result is none }
+
+  // Taking a suggestion never lowers the score, or adds to the sour pairs if they matter.
+  claim if result is some(better) { side_by_side(better, tune) >= side_by_side(order, tune) }
+  claim if keeps_apart and result is some(better) { sourness(better) <= sourness(order) }
 
   // Taking a suggestion never loses a tube or doubles one, and `Chime.rehang` never refuses it.
   claim if result is some(better) { is_permutation(better, order) }
   claim if is_hangable(order) and result is some(better) { is_hangable(better) }
 
-  // No order beats the one that's suggested, or the current one if none is.
+  // No order that keeps the score beats the one that's suggested, or the current one if none is.
   claim every other: List<Note> {
-    if not keeps_apart and is_hangable(order) and is_permutation(other, order) {
-      side_by_side(other, tune) <= side_by_side(result else order, tune)
+    if is_hangable(order) and is_rival(other, order, tune) {
+      rank(other, tune, keeps_apart) <= rank(result else order, tune, keeps_apart)
+        or (keeps_apart and steps_in(tune).is_empty())
     }
   }
 
@@ -92,33 +117,39 @@ pub fn suggest(order: [Note], tune: [Pitch], keeps_apart: Bool = false) -> List<
   judge = Judge(order, tune, keeps_apart)
   best = best_order(order, settled: 1, judge: judge)
   prove every other: List<Note> {
-    if not keeps_apart and is_hangable(order) and is_permutation(other, order) {
-      side_by_side(other, tune) <= side_by_side(best, tune)
+    if is_hangable(order) and is_rival(other, order, tune) {
+      is_rival(best, order, tune)
+        and rank(other, tune, keeps_apart) <= rank(best, tune, keeps_apart)
     }
   } by {
     search_is_enough(order, tune, judge, best, other)
   }
 
   gained = side_by_side(best, tune) - side_by_side(order, tune)
-  is_sweeter = keeps_apart and sour_pairs(best).size < sour_pairs(order).size
-  if gained > 0 or (gained == 0 and is_sweeter) { best } else { none }
+  parted = if keeps_apart { sour_pairs(order).size - sour_pairs(best).size } else { 0 }
+  if gained >= 0 and (parted, gained) > (0, 0) { best } else { none }
+}
+
+// The same tubes, with at least as many of the tune's steps side by side.
+spec fn is_rival(other: [Note], order: [Note], tune: [Pitch]) -> Bool {
+  is_permutation(other, order) and side_by_side(other, tune) >= side_by_side(order, tune)
 }
 
 // Tries every way to hang the tubes after the first `settled`. With eight tubes there are 5,040.
 fn best_order(order: [Note], settled: Size, judge: Judge) -> List<Note> {
   claim is_permutation(result, order)
   claim every other: List<Note> {
-    if is_reordering(other, order, settled) { judge.joined(other) <= judge.joined(result) }
+    if is_reordering(other, order, settled) { judge.standing(other) <= judge.standing(result) }
   }
 
   var best: List<Note> = order
   for place in settled..order.size {
     invariant is_permutation(best, order)
-    invariant judge.joined(order) <= judge.joined(best)
+    invariant judge.standing(order) <= judge.standing(best)
     invariant every other: List<Note> {
       every tried in settled..place {
         if is_reordering(other, order, settled) and other[settled] == order[tried] {
-          judge.joined(other) <= judge.joined(best)
+          judge.standing(other) <= judge.standing(best)
         }
       }
     }
@@ -130,7 +161,7 @@ fn best_order(order: [Note], settled: Size, judge: Judge) -> List<Note> {
   }
 
   prove every other: List<Note> {
-    if is_reordering(other, order, settled) { judge.joined(other) <= judge.joined(best) }
+    if is_reordering(other, order, settled) { judge.standing(other) <= judge.standing(best) }
   } by {
     next_tube_is_unsettled(other, order, settled)
   }
@@ -158,6 +189,7 @@ type Judge {
 
 fn Judge.new(current: [Note], tune: [Pitch], keeps_apart: Bool) -> Judge {
   claim result.has_counted(steps_in(tune))
+  claim result.joined_now == side_by_side(current, tune) and result.keeps_apart == keeps_apart
 
   var steps_between = List.filled(notes.highest + 1, List.filled(notes.highest + 1, 0))
   for step in steps(tune) {
@@ -186,6 +218,11 @@ spec fn Judge.joined(self, order: [Note]) -> Int {
   links(order).sum(link => @steps_between[link.from][link.to])
 }
 
+// An order's merit, without the tie-break.
+spec fn Judge.standing(self, order: [Note]) -> (Bool, Int, Int) {
+  (@joined(order) >= @joined_now, if @keeps_apart { -sourness(order) } else { 0 }, @joined(order))
+}
+
 // From each tube to the next, all the way round.
 spec fn links(order: [Note]) -> [Step] {
   range_list(0, order.size).map(place => Step {
@@ -197,11 +234,13 @@ spec fn links(order: [Note]) -> [Step] {
 // An order that loses steps is worse than any that doesn't. Then the better one has fewer sour
 // pairs, if they matter, then more steps, and then leaves more tubes where they are.
 fn Judge.merit(self, order: [Note]) -> (Bool, Int, Int, Int) {
-  claim result.2 == @joined(order)
+  claim (result.0, result.1, result.2) == @standing(order)
 
   var sour = 0, joined = 0, unmoved = 0
   for place, note in order {
     invariant joined == links(order)[..place].sum(link => @steps_between[link.from][link.to])
+    invariant sour
+      == if @keeps_apart { links(order)[..place].count(link => link.is_semitone()) } else { 0 }
 
     next = order[(place + 1) % order.size]
     if @keeps_apart and (note - next).abs() == 1 { sour += 1 }

@@ -4,13 +4,14 @@ part of arranging
 
 // Any other order can be turned to start with the same tube, and the search has tried that one.
 proof fn search_is_enough(order: [Note], tune: [Pitch], judge: Judge, best: [Note], other: [Note]) {
-  require is_hangable(order), is_permutation(best, order), is_permutation(other, order)
-  require judge.has_counted(steps_in(tune))
+  require is_hangable(order), is_permutation(best, order), is_rival(other, order, tune)
+  require judge.has_counted(steps_in(tune)), judge.joined_now == side_by_side(order, tune)
   require every tried: List<Note> {
-    if is_reordering(tried, order, 1) { judge.joined(tried) <= judge.joined(best) }
+    if is_reordering(tried, order, 1) { judge.standing(tried) <= judge.standing(best) }
   }
 
-  claim side_by_side(other, tune) <= side_by_side(best, tune)
+  claim is_rival(best, order, tune)
+  claim rank(other, tune, judge.keeps_apart) <= rank(best, tune, judge.keeps_apart)
 
   // The table gives both orders their true scores.
   judges_rightly(order, best, tune, judge)
@@ -25,6 +26,7 @@ proof fn search_is_enough(order: [Note], tune: [Pitch], judge: Judge, best: [Not
 proof fn turning_changes_nothing(order: [Note], first: Int, judge: Judge) {
   require 0 <= first < order.size
   claim judge.joined(order[first..] + order[..first]) == judge.joined(order)
+  claim sourness(order[first..] + order[..first]) == sourness(order)
 
   prove links(order[first..] + order[..first]) == links(order)[first..] + links(order)[..first]
 }
