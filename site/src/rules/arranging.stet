@@ -111,6 +111,11 @@ pub fn suggest(order: [Note], tune: [Pitch], keeps_apart: Bool = false) -> List<
     }
   }
 
+  // Unless it keeps semitones apart, they don't even settle a tie.
+  claim if not keeps_apart and result is some(better) {
+    better == Judge(order, tune, false).by_steps_alone(order, 1, order.size)
+  }
+
   if steps(tune).is_empty() { return none }
 
   // Turning the whole circle changes nothing, so the first tube stays where it is.
@@ -138,6 +143,7 @@ spec fn is_rival(other: [Note], order: [Note], tune: [Pitch]) -> Bool {
 // Tries every way to hang the tubes after the first `settled`. With eight tubes there are 5,040.
 fn best_order(order: [Note], settled: Size, judge: Judge) -> List<Note> {
   claim is_permutation(result, order)
+  claim judge.keeps_apart or result == judge.by_steps_alone(order, settled, order.size)
   claim every other: List<Note> {
     if is_reordering(other, order, settled) { judge.standing(other) <= judge.standing(result) }
   }
@@ -145,6 +151,7 @@ fn best_order(order: [Note], settled: Size, judge: Judge) -> List<Note> {
   var best: List<Note> = order
   for place in settled..order.size {
     invariant is_permutation(best, order)
+    invariant judge.keeps_apart or best == judge.by_steps_alone(order, settled, place)
     invariant judge.standing(order) <= judge.standing(best)
     invariant every other: List<Note> {
       every tried in settled..place {
@@ -156,6 +163,7 @@ fn best_order(order: [Note], settled: Size, judge: Judge) -> List<Note> {
 
     var swapped: List<Note> = copy order
     swapped.swap(settled, place)
+    prove swapped == exchanged(order, settled, place)
     candidate = best_order(swapped, settled + 1, judge)
     if judge.merit(candidate) > judge.merit(best) { best = candidate }
   }
@@ -188,7 +196,7 @@ type Judge {
   claim every row in @steps_between { row.size > notes.highest }
 
 fn Judge.new(current: [Note], tune: [Pitch], keeps_apart: Bool) -> Judge {
-  claim result.has_counted(steps_in(tune))
+  claim result.has_counted(steps_in(tune)) and result.current == current
   claim result.joined_now == side_by_side(current, tune) and result.keeps_apart == keeps_apart
 
   var steps_between = List.filled(notes.highest + 1, List.filled(notes.highest + 1, 0))
@@ -234,11 +242,12 @@ spec fn links(order: [Note]) -> [Step] {
 // An order that loses steps is worse than any that doesn't. Then the better one has fewer sour
 // pairs, if they matter, then more steps, and then leaves more tubes where they are.
 fn Judge.merit(self, order: [Note]) -> (Bool, Int, Int, Int) {
-  claim (result.0, result.1, result.2) == @standing(order)
+  claim (result.0, result.1, result.2) == @standing(order) and result.3 == @unmoved(order)
 
   var sour = 0, joined = 0, unmoved = 0
   for place, note in order {
     invariant joined == links(order)[..place].sum(link => @steps_between[link.from][link.to])
+    invariant unmoved == range_list(0, place).count(at => @current.get(at) == order[at])
     invariant sour
       == if @keeps_apart { links(order)[..place].count(link => link.is_semitone()) } else { 0 }
 
