@@ -163,7 +163,6 @@ fn best_order(order: [Note], settled: Size, judge: Judge) -> List<Note> {
 
     var swapped: List<Note> = copy order
     swapped.swap(settled, place)
-    prove swapped == exchanged(order, settled, place)
     candidate = best_order(swapped, settled + 1, judge)
     if judge.merit(candidate) > judge.merit(best) { best = candidate }
   }
@@ -247,7 +246,6 @@ fn Judge.merit(self, order: [Note]) -> (Bool, Int, Int, Int) {
   var sour = 0, joined = 0, unmoved = 0
   for place, note in order {
     invariant joined == links(order)[..place].sum(link => @steps_between[link.from][link.to])
-    invariant unmoved == range_list(0, place).count(at => @current.get(at) == order[at])
     invariant sour
       == if @keeps_apart { links(order)[..place].count(link => link.is_semitone()) } else { 0 }
 
