@@ -9,7 +9,13 @@ test "the fullest chime fits a phone, a tablet and a small laptop" {
   tab = open_porch()
   tab.resize(each(360, 768, 1060), 740)
   tab.type("Scale", "Dorian")
-  for job in ["Hang tubes", "Cut and drill", "Favor a tune", "Amazing Grace"] {
+  for job in [
+    "Hang tubes",
+    "Cut and drill",
+    "Favor a tune",
+    "Amazing Grace",
+    "Keep semitones apart",
+  ] {
     tab.click(job)
     expect not tab.overflows_horizontally(css("html, .panel"))
   }
