@@ -54,9 +54,16 @@ Hang some tubes, fan a breeze through them, and learn which melodies their arran
 
 **A suggested order never puts fewer of the tune's consecutive notes side by side.**
 
-- *Proved:* A suggested order has the same tubes, with strictly more of the tune's steps side by side, and no order of those tubes has more. If there's no suggestion, no order beats the current one.
+- *Proved:* A suggested order has the same tubes, and at least as many of the tune's steps side by side, whether or not semitones are kept apart.
+- *Proved:* With that box unticked it has strictly more, and no order of those tubes has more. If there's no suggestion, no order beats the current one. It's the very order that a search by steps alone finds, ties included, as before there was a box.
 - *Proved:* Rehanging takes any order of three to eight different notes, as every suggestion is, and changes nothing for any other. It keeps the scale, the key, the metal and each tube's hanging point, and hangs a new tube from its sweet spot. A typed note means the same tube in any order, whatever the shift.
 - *Only tested:* Splitting the typed text into notes, that hanging what's missing doesn't change them, and that the panel shows the suggestion and its button hangs it.
+
+**While semitones are kept apart, a suggested order never has more sour pairs.**
+
+- *Proved:* Just that, and that it has fewer sour pairs or more steps. Of the orders that don't lower the score, none has fewer sour pairs, or as few and more steps. If a tune has steps and gets no suggestion, that's true of the current order. One with no steps gets none.
+- *Proved:* The sour pairs that are found in an order are exactly its neighbors that are one semitone apart.
+- *Only tested:* How ties go while the box is ticked. That the box is saved and reaches the search, and the panel's words, including which pairs are still or newly together.
 
 **Moving never changes a shape.**
 
