@@ -41,40 +41,43 @@ Hang some tubes, fan a breeze through them, and learn which melodies their arran
 
 **A tube sounds only on a fresh collision.** The one other thing that can hit a tube is the mallet, which you see when you work on a tube or press Play.
 
-- *Proved:* The wind's strikes are exactly the fresh collisions, in order: when two parts newly touch at 12 mm a second or more, each tube of the two is struck once. That pair is then silent until it has been more than 2 mm apart. Whenever a frame moves the chime, every pair is looked at.
-- *Proved:* Refitting a swinging chime with a new metal, length, hanging point or order keeps its swing, its gaps and what was touching. With more or fewer tubes, it starts from rest. Otherwise a frame plays on from the contacts that it finds, even if the chime has just been altered.
-- *Proved:* Nothing on the page rings a tube but one of those strikes or the mallet. Unless its minutes are being skipped, each strike rings once and in turn. A ring sends the speaker one tone, which is that tube's, if the sound is on and the tube is hung.
-- *Only tested:* That the parts swing and bounce sensibly, and the arithmetic that measures a gap, which the claims share with the code. That nothing starts the chime over between one frame and the next. That a tube's tone has the right pitch, and that the mallet plays only when it's asked to.
+- *Proved:* When two parts newly touch at 12 mm a second or more, each tube of the two is struck once, and the wind makes no other strikes. That pair is then silent until it has been more than 2 mm apart. Whenever a frame moves the chime, every pair is looked at.
+- *Proved:* A new metal, length, hanging point or order keeps the chime's swing, its gaps and what was touching. With more or fewer tubes, it starts from rest. Otherwise each frame goes on from what was touching when it began.
+- *Proved:* Only those strikes and the mallet ring a tube. Each strike rings once and in turn, except in skipped minutes. A ring sends the speaker one tone, which is that tube's, if the sound is on and the tube is hung.
+- *Only tested:* That the parts swing and bounce sensibly, and that their gaps and speeds are measured rightly. That nothing starts the chime over between one frame and the next. That a tube's tone has the right pitch, and that the mallet plays only when it's asked to.
 
 **Arrow counts exactly match the recorded strikes.**
 
-- *Proved:* Each of the wind's strikes goes into the record of the order that's hanging, once and in turn, even in the frame after that order changed. Nothing else on the page adds to a record. Only the Clear button asks for one to be cleared, and it empties just the hanging order's.
-- *Proved:* Each pair of notes that sounded in turn has an arrow with just that count, and the counts add up to one for each strike after the first.
-- *Only tested:* That the map, the table and the download show the hanging order's record, and that a record outlasts changes to the chime. These tests go by the tones that reach the speaker. That no count on the map is under a tube or another count.
+- *Proved:* Each of the wind's strikes goes into the record of the order that's hanging, once and in turn, even just after that order changed. Nothing else on the page adds to a record. Only the Clear button asks for one to be cleared, and it empties just the hanging order's.
+- *Proved:* Whenever one note follows another in a record, an arrow counts just how often. The counts add up to one for each strike after the first.
+- *Only tested:* That the map, the table and the download show the hanging order's record, and that a record outlasts changes to the chime. That no count on the map is under a tube or another count.
 
-**A suggested order never puts fewer of the tune's consecutive notes side by side.**
+**A suggested order never puts fewer of the tune's consecutive notes side by side.** A step is a move from one note to a different one, and the score is how many of the tune's steps are side by side.
 
-- *Proved:* A suggested order has the same tubes, and at least as many of the tune's steps side by side, whether or not semitones are kept apart.
-- *Proved:* With that box unticked it has strictly more, and no order of those tubes has more. If there's no suggestion, no order beats the current one. It's the very order that a search by steps alone finds, ties included, as before there was a box.
-- *Proved:* Rehanging takes any order of three to eight different notes, as every suggestion is, and changes nothing for any other. It keeps the scale, the key, the metal and each tube's hanging point, and hangs a new tube from its sweet spot. A typed note means the same tube in any order, whatever the shift.
-- *Only tested:* Splitting the typed text into notes, that hanging what's missing doesn't change them, and that the panel shows the suggestion and its button hangs it.
+- *Proved:* A suggested order has the same tubes, and at least the same score, whether or not "Keep semitones apart" is ticked.
+- *Proved:* With that box unticked, it has a higher score, and no order of those tubes beats it. If there's no suggestion, no order beats the current one. Semitones play no part, even in a tie.
+- *Proved:* Any suggestion can be hung. Rehanging keeps the scale, the key, the metal and each tube's hanging point, and hangs a new tube from its sweet spot.
 
 **While semitones are kept apart, a suggested order never has more sour pairs.**
 
-- *Proved:* Just that, and that it has fewer sour pairs or more steps. Of the orders that don't lower the score, none has fewer sour pairs, or as few and more steps. If a tune has steps and gets no suggestion, that's true of the current order. One with no steps gets none.
+- *Proved:* A suggestion has fewer sour pairs than now, or as many and a higher score. By that measure, it's the best of the orders that don't lower the score. If there's no suggestion, the current order is the best of them, or else the tune has no steps, which never gets one.
 - *Proved:* The sour pairs that are found in an order are exactly its neighbors that are one semitone apart.
-- *Only tested:* How ties go while the box is ticked. That the box is saved and reaches the search, and the panel's words, including which pairs are still or newly together.
+- *Only tested:* How ties go while the box is ticked, and which pairs are called still or newly together.
 
-**Moving never changes a shape.**
+**A new key keeps the chime's shape, and a shift keeps the shape of a tune whose notes all have octaves.** A note with no octave may jump to another one, so on the starting chime, `C E G` lowered by one is B5 E♭5 F♯5.
 
 - *Proved:* A change of key leaves any two tubes the same number of semitones apart, and keeps the order, the scale, the metal and the hanging points. It makes the smallest move that reaches the key within G4 to G6, downward on a tie, and changes nothing if there's none.
-- *Proved:* A note that's read with an octave is exactly that pitch plus the shift, so any two stay the same distance apart, on any tubes. One without is within reach, and has the shifted name. Setting a shift leaves the text alone.
-- *Only tested:* Which tube of that name it is. That the page's controls ask for those moves and show them, when the shift returns to zero, and that a key and a shift are saved and older saves open.
+- *Proved:* A note with an octave is exactly that pitch plus the shift, on any tubes. One without is within reach, and has the shifted name. Setting a shift leaves the text alone.
+- *Only tested:* When the shift returns to zero.
 
 **An offered shift puts every note within reach, and no other that does leaves fewer notes without a tube.**
 
-- *Proved:* Just that, among the shifts of up to 36 either way, with each different note counted once and ties going as above. There's an offer exactly when some shift would do better than the present one, and a tune is found unreachable exactly when no shift brings it within reach.
-- *Only tested:* That the panel shows that answer, names the notes that would be missing, and takes the offered shift.
+- *Proved:* That rule, among the shifts of up to 36 either way, with each different note counted once and ties going as in "Keys and shifts". There's an offer exactly when some shift would do better than the present one, and a tune is found unreachable exactly when no shift brings it within reach.
+
+**The rules on suggestions and shifts share two gaps,** which are only tested.
+
+- *Reading the tune.* The proofs take its notes as given. They don't cover turning the text into notes, or which tube a note with no octave means. Nor do they show that a tune means the same notes after a suggestion is taken, or what's missing is hung.
+- *The controls.* No proof says that the panels show those answers, or that the buttons and the box do what they say. Nor that the key, the shift and the box are saved, or that older saves open.
 
 It's also proved that a chime has three to eight tubes, each with its own note, and that the mallet wakes the speaker before it sounds. Everything else is only tested, including the pitches, the ring times, the favorite phrases, and that the wind tends to go from a tube to its neighbor. No test listens to the audio itself.
 
