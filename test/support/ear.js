@@ -10,7 +10,8 @@ async function until(condition) {
   throw new Error(`gave up waiting for ${condition}`)
 }
 
-// Few frames let several pages run side by side.
+// With few frames and nothing to paint, several pages can run side by side.
+addEventListener("DOMContentLoaded", () => { document.body.style.display = "none" })
 window.requestAnimationFrame = draw => setTimeout(() => draw(performance.now()), 80)
 window.cancelAnimationFrame = id => clearTimeout(id)
 
