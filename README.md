@@ -3,7 +3,7 @@
 Hang some tubes, fan a breeze through them, and learn which melodies their arrangement favors. The page synthesizes all of its sound. It's written in Stet, whose pages are experimental, and has been tried only in Chromium.
 
     stet run --watch    # serves it at http://127.0.0.1:8080, and needs Node 22.15 or later
-    stet test
+    stet test           # with --scripts, it also listens to the built page in Chromium
     stet prove
 
 ## A question for the owner
@@ -46,6 +46,10 @@ Hang some tubes, fan a breeze through them, and learn which melodies their arran
 - *Proved:* Only those strikes and the mallet ring a tube. Each strike rings once and in turn, except in skipped minutes. A ring sends the speaker one tone, which is that tube's, if the sound is on and the tube is hung.
 - *Only tested:* That the parts swing and bounce sensibly, and that their gaps and speeds are measured rightly. That nothing starts the chime over between one frame and the next. That a tube's tone has the right pitch, and that the mallet plays only when it's asked to.
 
+**A strike is heard when it happens, or not at all.** When the browser suspends the sound, as for a phone call, what's ringing is cut off, and strikes are recorded but not heard. The mallet waits up to two seconds for the sound to wake, and then strikes anyway. A tap that's still waiting is dropped if another click asks for the sound.
+
+- *Only tested:* All of this, by listening to the built page while a script suspends its sound. No real phone has been tried.
+
 **Arrow counts exactly match the recorded strikes.**
 
 - *Proved:* Each of the wind's strikes goes into the record of the order that's hanging, once and in turn, even just after that order changed. Nothing else on the page adds to a record. Only the Clear button asks for one to be cleared, and it empties just the hanging order's.
@@ -79,7 +83,7 @@ Hang some tubes, fan a breeze through them, and learn which melodies their arran
 - *Reading the tune.* The proofs take its notes as given. They don't cover turning the text into notes, or which tube a note with no octave means. Nor do they show that a tune means the same notes after a suggestion is taken, or what's missing is hung.
 - *The controls.* No proof says that the panels show those answers, or that the buttons and the box do what they say. Nor that the key, the shift and the box are saved, or that older saves open.
 
-It's also proved that a chime has three to eight tubes, each with its own note, and that the mallet wakes the speaker before it sounds. Everything else is only tested, including the pitches, the ring times, the favorite phrases, and that the wind tends to go from a tube to its neighbor. No test listens to the audio itself.
+It's also proved that a chime has three to eight tubes, each with its own note, and that the mallet wakes the speaker before it sounds. Everything else is only tested, including the pitches, the ring times, the favorite phrases, and that the wind tends to go from a tube to its neighbor. Only the test of suspensions listens to the audio itself.
 
 No proof rules out a panic, and most say nothing of a call that has one. Those about the whole page assume that its vars and tasks behave as Stet's experimental model says. A saved chime is checked at run time, as it's read, and so is a scale's octave, as it's hung.
 

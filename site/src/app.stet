@@ -22,7 +22,7 @@ claim never uses Record.add except [Logbook.add]
 claim never uses Logbook.clear except [ClearButton]
 
 // Only the wind and the mallet sound a tube.
-claim never uses sound.ring except [porch.advance, sound.tap]
+claim never uses sound.ring except [porch.advance, sound.strike]
 claim never uses Speaker.play except [sound.ring]
 
 view Page() {

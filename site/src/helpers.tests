@@ -43,6 +43,7 @@ pub data SilentSpeaker {}
 pub SilentSpeaker is Speaker {
   fn turn_on(self) -> Bool { true }
   fn turn_off(self) {}
+  fn is_awake(self) -> Bool { true }
   fn play(self, _tone: Tone) {}
   fn set_wind(self, _strength: F64) {}
 }

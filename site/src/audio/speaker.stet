@@ -9,6 +9,11 @@ pub port Speaker {
   // Returns false if this browser can't make sound.
   turn_on() -> Bool
   turn_off()
+
+  // It's false while the browser has the sound suspended, and for a moment after `turn_on`.
+  is_awake() -> Bool
+
+  // The tone is heard at once, or not at all.
   play(tone: Tone)
   set_wind(strength: F64)
 }

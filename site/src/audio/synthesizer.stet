@@ -20,7 +20,9 @@ pub data Synthesizer {}
 pub Synthesizer is Speaker {
   fn turn_on(self) -> Bool {
     if synthesizer.mixer is none and window.supports("AudioContext") {
-      synthesizer.mixer = Mixer(AudioContext())
+      context = AudioContext()
+      synthesizer.mixer = Mixer(context)
+      watch_for_suspensions(context)
     }
 
     ready = synthesizer.mixer else return false
@@ -33,12 +35,14 @@ pub Synthesizer is Speaker {
     if synthesizer.mixer is some(ready) { ready.glide(ready.volume.gain, 0.0) }
   }
 
+  fn is_awake(self) -> Bool { synthesizer.mixer is some(ready) and ready.is_awake() }
+
   fn play(self, tone: Tone) {
-    if edit synthesizer.mixer is some(ready) { ready.play(tone) }
+    if edit synthesizer.mixer is some(ready) and ready.is_awake() { ready.play(tone) }
   }
 
   fn set_wind(self, strength: F64) {
-    if synthesizer.mixer is some(ready) { ready.set_wind(strength) }
+    if synthesizer.mixer is some(ready) and ready.is_awake() { ready.set_wind(strength) }
   }
 }
 
@@ -49,9 +53,22 @@ action resume(context: AudioContext) {
   await context.resume()
 }
 
+// A suspension only pauses what's ringing, which would go on when the sound came back.
+action watch_for_suspensions(context: AudioContext) {
+  skip if running
+
+  loop {
+    _ = await context.next_statechange()
+    if edit @mixer is some(ready) and not ready.is_awake() { ready.hush() }
+  }
+}
+
+// The tubes and the wind go through the volume, a limiter and the gate, in that order.
 type Mixer {
   context: AudioContext,
   volume: GainNode,
+  gate: GainNode,
+  tubes: GainNode,
   wind_volume: GainNode,
   wind_filter: BiquadFilterNode,
   voices: List<Voice> = [],
@@ -64,7 +81,12 @@ fn Mixer.new(context: AudioContext) -> Mixer {
   volume = GainNode(context, gain: 0)
   limiter = DynamicsCompressorNode(context, threshold: -14, knee: 10, ratio: 16, attack: 0.002)
   volume.connect(limiter)
-  limiter.connect(context.destination)
+  gate = GainNode(context)
+  limiter.connect(gate)
+  gate.connect(context.destination)
+
+  tubes = GainNode(context)
+  tubes.connect(volume)
 
   hiss = AudioBufferSourceNode(context, buffer: noise(), loop_value: true)
   wind_filter = BiquadFilterNode(context, type: :lowpass, frequency: 220)
@@ -73,7 +95,26 @@ fn Mixer.new(context: AudioContext) -> Mixer {
   wind_filter.connect(wind_volume)
   wind_volume.connect(volume)
   hiss.start()
-  Mixer { context, volume, wind_volume, wind_filter }
+  Mixer { context, volume, gate, tubes, wind_volume, wind_filter }
+}
+
+// Its clock stands still while it's suspended, so whatever was started then would pile up.
+fn Mixer.is_awake(self) -> Bool { @context.state == :running }
+
+// Cuts off all that's sounding, even the voices that have been dropped and are still fading.
+fn Mixer.hush(edit self) {
+  @tubes.disconnect()
+  @tubes = GainNode(@context)
+  @tubes.connect(@volume)
+  @voices.clear()
+
+  now = @context.current_time
+  @wind_volume.gain.cancel_scheduled_values(now)
+  @wind_volume.gain.set_value_at_time(0, now)
+
+  // The limiter still holds the last 6 milliseconds.
+  @gate.gain.set_value_at_time(0, now)
+  @gate.gain.set_value_at_time(1, now + 0.01)
 }
 
 fn noise() -> AudioBuffer {
@@ -103,7 +144,7 @@ fn Mixer.play(edit self, tone: Tone) {
   volume = GainNode(@context, gain: 0.16 * tone.loudness)
   panner = StereoPannerNode(@context, pan: tone.pan)
   volume.connect(panner)
-  panner.connect(@volume)
+  panner.connect(@tubes)
 
   note = tone.partials[0]
   twin = Partial { ..note, hertz: note.hertz + beat_hertz, level: note.level / 4.0 }

@@ -23,7 +23,11 @@ task forget_rings {
   @rings.clear()
 }
 
+// How often the speaker has been asked to wake.
+var requests = 0
+
 fn turn_on() {
+  @requests += 1
   @switch = if Speaker.turn_on() { :on } else { :unavailable }
 }
 
@@ -77,13 +81,40 @@ pub fn ring(note: Note, speed: F64, is_by_mallet: Bool = false) {
   if @switch == :on { Speaker.play(Tone { partials, loudness, pan }) }
 }
 
-// A mallet's tap says nothing about what the wind favors, so it isn't recorded.
-pub fn tap(note: Note) {
-  claim before ring(tapped, _, is_by_mallet) { tapped == note and is_by_mallet }
+// The speaker takes a moment to wake, and a blow before then would be lost. During a call it
+// doesn't wake at all, so this gives up after a while, and returns false.
+fn wait_for_speaker() -> Bool {
+  deadline = Clock.monotonic() + 2s
+  while @switch == :on and not Speaker.is_awake() {
+    if Clock.monotonic() >= deadline { return false }
+    await sleep(10ms)
+  }
+
+  true
+}
+
+// A mallet's blow says nothing about what the wind favors, so it isn't recorded.
+fn strike(note: Note) {
+  claim before ring(struck, _, is_by_mallet) { struck == note and is_by_mallet }
   claim before Speaker.play(_) { Speaker.turn_on returned true }
 
   wake()
   ring(note, 250.0, is_by_mallet: true)
+}
+
+pub action tap(note: Note) {
+  restart if running
+
+  if not Speaker.is_awake() {
+    wake()
+    own_request = @requests
+    _ = await wait_for_speaker()
+
+    // If another click has had to ask since, the tap would sound as though that had struck it.
+    if @requests != own_request { return }
+  }
+
+  strike(note)
 }
 
 // What the mallet is playing, or played last.
@@ -92,11 +123,13 @@ pub var melody: List<Pitch> = []
 pub action play(tune: List<Pitch>) {
   restart if running
 
-  // The click has to wake the speaker, even if the first note is out of reach.
-  wake()
   @melody = tune
+  var is_worth_waiting = true
   for pitch in tune {
-    if Note.of(pitch) is some(note) { tap(note) }
+    // The click has to wake the speaker, even if the first note is out of reach.
+    wake()
+    if is_worth_waiting { is_worth_waiting = await wait_for_speaker() }
+    if Note.of(pitch) is some(note) { strike(note) }
     await sleep(450ms)
   }
 }

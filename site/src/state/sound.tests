@@ -1,6 +1,6 @@
 import test_tabs { css, wait }
 import ../audio/speaker { Speaker }
-import ../helpers { SilentSpeaker, open_porch }
+import ../helpers { SilentSpeaker, heard, open_porch }
 
 with test_tabs, Speaker = SilentSpeaker {}
 
@@ -55,4 +55,41 @@ test "a tube that's hung again doesn't light up for an old blow" {
   tab.click("Hang C5")
   tab.click("Undo")
   expect tab.count(css(".glow")) == 0
+}
+
+test "the mallet waits for a speaker that's slow to wake, and then keeps its pace" {
+  (control, first, both) = each(("Tap it", "C5", "C5"), ("Play your tune", "E5", "E5 D5"))
+  tab = open_porch()
+  tab.click("Favor a tune")
+  tab.type("Your tune", "E D")
+  if control == "Tap it" { tab.click("Cut and drill") }
+  for _ in 0..100 { Speaker.is_awake.answer_next(false) }
+  tab.click(control)
+  wait(900ms)
+  expect heard().is_empty()
+  wait(300ms)
+  expect heard() == [first]
+  wait(450ms)
+  expect heard().join(" ") == both
+}
+
+data SleepingSpeaker {}
+
+SleepingSpeaker is Speaker {
+  fn turn_on(self) -> Bool { true }
+  fn turn_off(self) {}
+  fn is_awake(self) -> Bool { false }
+  fn play(self, _tone: Tone) {}
+  fn set_wind(self, _strength: F64) {}
+}
+
+test "a tune waits only once for a speaker that never wakes" with Speaker = SleepingSpeaker {} {
+  tab = open_porch()
+  tab.click("Favor a tune")
+  tab.type("Your tune", "E D C")
+  tab.click("Play your tune")
+  wait(3s)
+  expect tab.count(css(".glow")) == 3 and tab.is_visible("Stop playing")
+  wait(500ms)
+  expect not tab.is_visible("Stop playing")
 }
