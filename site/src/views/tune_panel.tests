@@ -340,6 +340,42 @@ test "an offer to go back says that the tune fits best as written" {
   expect shift_shown(tab) == "No shift" and shown(tab) == "C5 D5 E5" and offered(tab) is none
 }
 
+test "a tune with some octaves isn't offered a shift that would change its melody" {
+  tab = open_with_tune(each("G4 A4 B4 D E G", "G4 G G4 G", "G4 C E C E D C A4 G4 G4 C E C E D G"))
+  expect tab.count(css(".lacking")) == 1 and offered(tab) is none
+}
+
+test "a tune with some octaves is offered the best shift that keeps its melody" {
+  tab = open_with_tune("A4 B4 D E F# A")
+  expect offered(tab) == "Down 2 semitones fits best. It would leave G4, A4 without a tube."
+  tab.click("Move the tune")
+  expect shown(tab) == "G4 A4 C5 D5 E5 G5" and offered(tab) is none
+}
+
+test "a best shift is still offered if it keeps the melody, or the tune has no octaves" {
+  (text, shift) = each(
+    ("D F# A D6 A F# D", "Down 2 semitones"),
+    ("G4 A4 B4 D5 E5 G5", "Up 5 semitones"),
+    ("G A B D", "Up 5 semitones"),
+    ("C4 C5 B5 G5 A5 B5 C5", "Up 7 semitones"),
+  )
+  expect open_with_tune(text).texts(css(".offer strong")) == [shift]
+}
+
+test "a tune that only a change of melody would bring within reach is asked for its octaves" {
+  asking = "To get a shift that brings this tune within reach and keeps its melody, put an octave on every note."
+  hopeless = "No shift brings this tune within reach."
+  tab = open_with_tune("C4 C B G A B C")
+  expect offered(tab) is none and tab.is_visible(asking) and not tab.is_visible(hopeless)
+
+  // Higher still goes there, and then nothing is out of reach.
+  for _ in 0..7 { tab.click("Higher") }
+  expect shown(tab) == "G4 G5 F♯5 D5 E5 F♯5 G5" and not tab.is_visible(asking)
+
+  tab.type("Your tune", "C2 C7 G")
+  expect offered(tab) is none and tab.is_visible(hopeless) and not tab.is_visible(asking)
+}
+
 const apart = "Keep semitones apart"
 const hirajoshi = "C5 D5 E♭5 G5 A♭5 C6"
 
