@@ -22,6 +22,15 @@ spec fn wins_tie(a: Shift, b: Shift) -> Bool {
 }
 
 pub fn fit(sheet: Sheet, present: Shift, hung: [Note]) -> Fit {
+  // If any note has an octave, an offer leaves every two notes as far apart as with no shift.
+  claim if result is :offer(offered) and sheet.written.any(note => note.octave is not none) {
+    every i, a in sheet.tune(0, hung).notes {
+      every j, b in sheet.tune(0, hung).notes {
+        sheet.tune(offered, hung).notes[i] - sheet.tune(offered, hung).notes[j] == a - b
+      }
+    }
+  }
+
   // An offered shift is within reach, and no other that is leaves fewer notes without a tube.
   claim if result is :offer(offered) {
     fits(sheet, offered, hung) and every other: Shift {
