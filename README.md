@@ -35,6 +35,8 @@ Hang some tubes, fan a breeze through them, and learn which melodies their arran
 - A tune can be shifted by up to 36 semitones either way, and its text never changes. A note with an octave is that pitch plus the shift. One without has its name shifted, and then finds its tube as if the shifted tune had been typed.
 - A note outside G4 to G6 is out of reach. It's shown by its true name, it's silent in Play, and its steps count but are never side by side. "Hang what's missing" isn't offered while there is one.
 - The best shift puts every note within reach, and leaves the fewest different notes without a tube. Ties go to whole octaves, zero included, then to the shift nearest zero, then upward. It's offered if the present shift has a note out of reach, or leaves more notes without a tube.
+- If only some of a tune's notes have an octave, the best shift is chosen from those that move every note by just that many semitones from where it is with no shift. If the tune is out of reach, and only other shifts would bring it within, there's no offer, and the panel asks for an octave on every note.
+- That limit is only on offers. Lower and Higher can still change such a tune's melody, and so can an offer for a tune with no octaves at all.
 - The key is kept with the chime, and the shift with the tune. Those saved before there were keys open in C, with no shift. Emptying the text or taking a song returns the shift to zero. Other edits, changes to the chime and Undo leave it.
 
 ## The rules that it keeps
@@ -74,9 +76,11 @@ Hang some tubes, fan a breeze through them, and learn which melodies their arran
 - *Proved:* A note with an octave is exactly that pitch plus the shift, on any tubes. One without is within reach, and has the shifted name. Setting a shift leaves the text alone.
 - *Only tested:* When the shift returns to zero.
 
-**An offered shift puts every note within reach, and no other that does leaves fewer notes without a tube.**
+**An offered shift puts every note within reach, and keeps the melody if any note has an octave.**
 
-- *Proved:* That rule, among the shifts of up to 36 either way, with each different note counted once and ties going as in "Keys and shifts". There's an offer exactly when some shift would do better than the present one, and a tune is found unreachable exactly when no shift brings it within reach.
+- *Proved:* That rule. Keeping the melody means that every two notes are as far apart as with no shift.
+- *Proved:* Of the shifts that "Keys and shifts" allows, none leaves fewer different notes without a tube, and ties go as it says. There's an offer exactly when one of them would do better than the present shift.
+- *Proved:* A tune is found unreachable exactly when no shift brings it within reach. It's found to need octaves exactly when it's out of reach, and only shifts that can't be offered would bring it within.
 
 **The rules on suggestions and shifts share two gaps,** which are only tested.
 

@@ -2,13 +2,27 @@
 import ./notes { Note }
 import ./tune { Sheet, Shift, max_shift }
 
-// A tune is `settled` if no other shift does better, and `unreachable` if none puts every note
-// within reach.
-pub type Fit = settled | offer(Shift) | unreachable
+// A tune is `settled` if there's nothing better to offer, and `unreachable` if no shift puts every
+// note within reach. It `needs_octaves` if it's out of reach, and only a shift that changes its
+// melody would bring it within.
+pub type Fit = settled | offer(Shift) | needs_octaves | unreachable
 
 // These don't come from the code, so that a slip in its counting can't change what's proved.
 spec fn fits(sheet: Sheet, shift: Shift, hung: [Note]) -> Bool {
   every pitch in sheet.tune(shift, hung).notes { 67 <= pitch <= 91 }
+}
+
+// Where only some notes have octaves, a shift has to move every note by just that much.
+spec fn is_faithful(sheet: Sheet, shift: Shift, hung: [Note]) -> Bool {
+  sheet.written.all(note => note.octave is none)
+    or sheet.written.all(note => note.octave is not none)
+    or every at in 0..sheet.written.size {
+      sheet.tune(shift, hung).notes[at] == sheet.tune(0, hung).notes[at] + shift
+    }
+}
+
+spec fn may_offer(sheet: Sheet, shift: Shift, hung: [Note]) -> Bool {
+  fits(sheet, shift, hung) and is_faithful(sheet, shift, hung)
 }
 
 spec fn tubeless(sheet: Sheet, shift: Shift, hung: [Note]) -> Int {
@@ -31,10 +45,11 @@ pub fn fit(sheet: Sheet, present: Shift, hung: [Note]) -> Fit {
     }
   }
 
-  // An offered shift is within reach, and no other that is leaves fewer notes without a tube.
+  // An offered shift is within reach, and no other that may be offered leaves fewer notes without a
+  // tube.
   claim if result is :offer(offered) {
-    fits(sheet, offered, hung) and every other: Shift {
-      if fits(sheet, other, hung) {
+    may_offer(sheet, offered, hung) and every other: Shift {
+      if may_offer(sheet, other, hung) {
         tubeless(sheet, offered, hung) <= tubeless(sheet, other, hung)
       }
     }
@@ -42,7 +57,7 @@ pub fn fit(sheet: Sheet, present: Shift, hung: [Note]) -> Fit {
 
   claim if result is :offer(offered) {
     every other: Shift {
-      if fits(sheet, other, hung)
+      if may_offer(sheet, other, hung)
           and tubeless(sheet, offered, hung) == tubeless(sheet, other, hung) {
         wins_tie(offered, other)
       }
@@ -51,19 +66,46 @@ pub fn fit(sheet: Sheet, present: Shift, hung: [Note]) -> Fit {
 
   // There's an offer just when it would help, so taking one never leads to another.
   claim (result is :unreachable) == every other: Shift { not fits(sheet, other, hung) }
+  claim (result is :needs_octaves or result is :unreachable)
+    == (not fits(sheet, present, hung) and every other: Shift { not may_offer(sheet, other, hung) })
   claim (result is :settled)
     == (fits(sheet, present, hung) and every other: Shift {
-      if fits(sheet, other, hung) {
+      if may_offer(sheet, other, hung) {
         tubeless(sheet, present, hung) <= tubeless(sheet, other, hung)
       }
     })
 
-  best = best_trial(sheet, hung) else return :unreachable
-  if try_shift(sheet, present, hung) is some(now) and now.missing <= best.missing {
-    return :settled
+  match (try_shift(sheet, present, hung), best_trial(sheet, hung)) {
+    (some(now), some(best)) => if best.missing < now.missing {
+      :offer(best.shift)
+    } else {
+      :settled
+    }
+    (some(_), none) => :settled
+    (none, some(best)) => :offer(best.shift)
+    (none, none) => if is_reachable(sheet, hung) { :needs_octaves } else { :unreachable }
+  }
+}
+
+fn is_reachable(sheet: Sheet, hung: [Note]) -> Bool {
+  claim result == any shift: Shift { fits(sheet, shift, hung) }
+
+  for shift in -max_shift..=max_shift {
+    invariant every other in -36..shift { not fits(sheet, other, hung) }
+
+    if try_shift(sheet, shift, hung) is not none { return true }
   }
 
-  :offer(best.shift)
+  false
+}
+
+// A note with no octave finds its tube afresh at each shift, and may jump an octave against the
+// others. That's only allowed in a tune with no octaves at all.
+fn bends_melody(sheet: Sheet, shift: Shift, hung: [Note]) -> Bool {
+  claim result == not is_faithful(sheet, shift, hung)
+
+  if sheet.written.all(note => note.octave is none) { return false }
+  sheet.tune(shift, hung).notes != sheet.tune(0, hung).notes.map(pitch => pitch + shift)
 }
 
 // A shift that puts every note within reach, and how many different notes it leaves with no tube.
@@ -85,13 +127,13 @@ fn Trial.rank(self) -> (Int, Bool, Int, Bool) {
   (@missing, @shift % 12 != 0, @shift.abs(), @shift < 0)
 }
 
-// Whether this is the best of the shifts below `end`, or none if none of them fits.
+// Whether this is the best of the shifts below `end`, or none if none of them may be offered.
 spec fn leads(best: Trial?, end: Int, sheet: Sheet, hung: [Note]) -> Bool {
-  leader = best else return every other in -36..end { not fits(sheet, other, hung) }
-  fits(sheet, leader.shift, hung)
+  leader = best else return every other in -36..end { not may_offer(sheet, other, hung) }
+  may_offer(sheet, leader.shift, hung)
     and leader.missing == tubeless(sheet, leader.shift, hung)
     and every other in -36..end {
-      not fits(sheet, other, hung)
+      not may_offer(sheet, other, hung)
         or leader.missing < tubeless(sheet, other, hung)
         or (leader.missing == tubeless(sheet, other, hung) and wins_tie(leader.shift, other))
     }
@@ -107,7 +149,7 @@ fn best_trial(sheet: Sheet, hung: [Note]) -> Trial? {
 
     trial = try_shift(sheet, shift, hung) else continue
     if best is some(leader) and leader.rank() < trial.rank() { continue }
-    best = trial
+    if not bends_melody(sheet, shift, hung) { best = trial }
   }
 
   best

@@ -27,6 +27,13 @@ test "a tune is out of reach if it's over two octaves wide, or over 36 semitones
   expect fit_of(each("C3 C6", "G3 Ab5", "F#1", "Ab9")) == :unreachable
 }
 
+test "a shift that changes the melody is left alone, unless one that keeps it does better" {
+  expect fit_of("A4 B4 D E F# A", present: 10) == :settled
+  expect fit_of("A4 B4 D E F# A", present: 11) == :offer(-2)
+  expect fit_of("C4 C B G A B C", present: 8) == :settled
+  expect fit_of("C4 C B G A B C", present: 6) == :needs_octaves
+}
+
 // These take in octaves 3 to 5, so that some tunes are too wide.
 type Sung = Int where 53 <= it <= 79
 
@@ -46,21 +53,27 @@ test "the offer is the first of the best, with the shifts listed as the ties go"
   var shifts: List<Shift> = [0, 12, -12, 24, -24, 36, -36]
   for size in 1..36 { shifts.extend([size, -size]) }
 
-  var missing = Map<Shift, Int>()
+  is_mixed = Set.of(words.map(word => word.1)).size == 2
+  unshifted = sheet.tune(0, hung).notes
+
+  var missing = Map<Shift, Int>(), allowed = List<Shift>()
   for shift in shifts {
     melody = sheet.tune(shift, hung).notes
     if melody.all(pitch => 67 <= pitch <= 91) {
       missing[shift] = Set.of(melody.filter(pitch => hung.all(note => note != pitch))).size
+      if not is_mixed or melody.map(pitch => pitch - shift) == unshifted { allowed.push(shift) }
     }
   }
 
-  fewest = missing.values().min()
+  fewest = allowed.map(shift => missing[shift]).min()
+  now = missing.get(present)
   match fit(sheet, present, hung) {
-    :unreachable => expect fewest is none
-    :settled => expect fewest is not none and missing.get(present) == fewest
+    :unreachable => expect missing.is_empty()
+    :needs_octaves => expect now is none and allowed.is_empty() and not missing.is_empty()
+    :settled => expect now is some(count) and allowed.all(shift => count <= missing[shift])
     :offer(offered) => {
-      expect missing.get(present) != fewest
-      expect shifts.first_where(shift => missing.get(shift) == fewest) == offered
+      if now is some(count) { expect missing[offered] < count }
+      expect allowed.first_where(shift => missing.get(shift) == fewest) == offered
     }
   }
 }

@@ -165,6 +165,9 @@ view Fitting(sheet: Sheet) {
   match @fit {
     :settled => {}
     :offer(shift) => <Offer shift={shift} moved={sheet.tune(shift, design.order)}/>
+    :needs_octaves => <p>
+      "To get a shift that brings this tune within reach and keeps its melody, put an octave on every note."
+    </p>
     :unreachable => <p>"No shift brings this tune within reach."</p>
   }
 }
