@@ -37,6 +37,23 @@ test "a word that isn't all notes is skipped whole" {
   expect sheet.tune(0, pentatonic).notes == [72, 74] and sheet.skipped == ["doh", "H", "é", "C55"]
 }
 
+test "a small b that may be a misplaced flat isn't read as a B" {
+  word = each("E5b", "Bbb", "Bbb4", "E♭b", "E5bG", "E5bb", "E5b#")
+  sheet = Sheet.read("C5 {word} G5")
+  expect sheet.tune(0, pentatonic).notes == [72, 79] and sheet.skipped == [word]
+}
+
+test "any other b is a flat straight after a letter, and otherwise a B" {
+  (word, meant) = each(
+    ("c5b4", "C5 B4"),
+    ("e5bb4", "E5 B♭4"),
+    ("E5B", "E5 B5"),
+    ("F#b", "F♯5 B5"),
+    ("abc", "A♭5 C5"),
+  )
+  expect spelled(word) == meant and Sheet.read(word).skipped.is_empty()
+}
+
 test "every note's name reads back" (written: List<Note>, hung: List<Note>) {
   expect tune_of(notes.names(written), hung) == Tune { notes: written }
 }

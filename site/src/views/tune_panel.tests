@@ -82,12 +82,20 @@ test "hanging what's missing doesn't change the tune" {
   expect shown(tab) == earlier and tab.count(css(".missing")) == 0
 }
 
+const how_to_write = "A note is a letter from A to G. Write the letter, at most one sharp or flat, and then the octave, as in Eb5."
+
 test "a typo, a single note and a tune of too many notes are each explained" {
   tab = open_with_tune("C la C")
   expect tab.is_visible("Skipped “la”. A note is a letter from A to G.")
   expect tab.count(css(".score")) == 0 and tab.has_text(css(".job"), "two or more different notes")
   tab.type("Your tune", "C D E F G A B C6 D6")
   expect tab.is_visible("This tune needs more than the chime's 8 hooks.")
+}
+
+test "a flat after its octave is skipped, and the warning shows how to write it" {
+  tab = open_with_tune("C5 E5b G5")
+  expect shown(tab) == "C5 G5"
+  expect tab.texts(css(".skipped")) == ["Skipped “E5b”. {how_to_write}"]
 }
 
 test "the wind's share counts the tune's steps in their own direction" {
