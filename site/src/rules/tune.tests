@@ -54,6 +54,51 @@ test "any other b is a flat straight after a letter, and otherwise a B" {
   expect spelled(word) == meant and Sheet.read(word).skipped.is_empty()
 }
 
+// Cuts a word before each letter that isn't a flat, and looks up each piece in `spellings`.
+fn model_word(word: Str, spellings: Map<Text, Written>) -> List<Written>? {
+  var pieces = List<Text>()
+  for c in word.chars {
+    is_flat = c == 'b' and pieces.last()?.size == 1
+    if pieces.is_empty() or (c is 'a'..='g' | 'A'..='G' and not is_flat) { pieces.push("") }
+    pieces[pieces.size - 1].push_char(c)
+  }
+
+  var found = List<Written>()
+  for at, piece in pieces {
+    note = try spellings.get(piece)
+    if at > 0 and piece.starts_with("b") {
+      earlier = pieces[at - 1]
+      if earlier[1..] is "b" | "♭" { return none }
+      if found[at - 1].octave is not none and note.octave is none { return none }
+    }
+
+    found.push(note)
+  }
+
+  found
+}
+
+test "every short word is read as just the notes that it spells, or else skipped whole" {
+  var spellings = Map<Text, Written>()
+  for (letter, natural) in [("b", 11), ("B", 11), ("e", 4)] {
+    for (sign, moved) in [("", 0), ("#", 1), ("b", -1), ("♭", -1)] {
+      spellings[letter + sign] = Written { semitone: natural + moved, octave: none }
+      spellings[letter + sign + "4"] = Written { semitone: natural + moved, octave: 4 }
+    }
+  }
+
+  var words: List<Text> = [""]
+  for _ in 0..6 {
+    words = words.flat_map(word => ["b", "B", "e", "#", "♭", "4"].map(last => word + last))
+    for word in words {
+      sheet = Sheet.read(word)
+      meant = model_word(word, spellings)
+      expect (word, sheet.written) == (word, meant else [])
+      expect sheet.skipped.join(" ") == if meant is none { word } else { "" }
+    }
+  }
+}
+
 test "every note's name reads back" (written: List<Note>, hung: List<Note>) {
   expect tune_of(notes.names(written), hung) == Tune { notes: written }
 }
