@@ -42,12 +42,18 @@ fn read_accidental(text: [u8]) -> (Int, [u8]) {
 
 // Reads a word such as "E", "Bb4" or "EDC".
 fn read_word(word: [u8]) -> List<Written>? {
-  var found = List<Written>(), rest = word
+  var found = List<Written>(), rest = word, follows_flat = false, follows_octave = false
   while rest.first() is some(letter) {
     natural = try semitone_of(letter)
     (shift, after) = read_accidental(rest[1..])
     octave = after.first()?.to_digit(10).map(digit => Int(digit))
+
+    // The last b of "Bbb" or "E5b" is likelier to be a misplaced flat than a note.
+    if letter == 'b' and (follows_flat or (follows_octave and octave is none)) { return none }
+
     found.push(Written { semitone: natural + shift, octave })
+    follows_octave = octave is not none
+    follows_flat = shift < 0 and not follows_octave
     rest = if octave is none { after } else { after[1..] }
   }
 

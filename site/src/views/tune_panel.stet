@@ -24,7 +24,7 @@ pub view TunePanel() {
   <TuneField/>
   if not @sheet.skipped.is_empty() {
     <p class="warning skipped">
-      "Skipped “{@sheet.skipped.join(" ")}”. A note is a letter from A to G."
+      "Skipped “{@sheet.skipped.join(" ")}”. A note is a letter from A to G. Write the letter, at most one sharp or flat, and then the octave, as in Eb5."
     </p>
   }
   if not @typed.value.text.is_blank() { <ShiftButtons/> }

@@ -86,7 +86,7 @@ const how_to_write = "A note is a letter from A to G. Write the letter, at most 
 
 test "a typo, a single note and a tune of too many notes are each explained" {
   tab = open_with_tune("C la C")
-  expect tab.is_visible("Skipped “la”. A note is a letter from A to G.")
+  expect tab.is_visible("Skipped “la”. {how_to_write}")
   expect tab.count(css(".score")) == 0 and tab.has_text(css(".job"), "two or more different notes")
   tab.type("Your tune", "C D E F G A B C6 D6")
   expect tab.is_visible("This tune needs more than the chime's 8 hooks.")
