@@ -98,6 +98,27 @@ test "a flat after its octave is skipped, and the warning shows how to write it"
   expect tab.texts(css(".skipped")) == ["Skipped “E5b”. {how_to_write}"]
 }
 
+const too_long =
+  "Only the words that end within the first 400 characters are read. The rest is left out."
+
+test "a long paste stays in the field, and the words past the limit are left out with a warning" {
+  text = "C5 ".repeat(132) + "G5 Eb5 A5"
+  tab = open_with_tune("")
+  tab.paste("Your tune", text)
+  if each(false, true) {
+    tab.reload()
+    tab.click("Favor a tune")
+  }
+
+  expect tab.value("Your tune").size == 405 and tab.value("Your tune") == text
+  expect shown(tab) == "C5 ".repeat(132) + "G5" and tab.is_visible(too_long)
+
+  tab.press_in("Your tune", "ctrl+end")
+  for _ in 0..5 { tab.press("backspace") }
+  expect tab.value("Your tune") == text.first_chars(400)
+  expect shown(tab) == "C5 ".repeat(132) + "G5 E5" and not tab.is_visible(too_long)
+}
+
 test "the wind's share counts the tune's steps in their own direction" {
   tab = open_with_tune("C D E")
   play_for(tab, 15s)
