@@ -119,6 +119,38 @@ test "a long paste stays in the field, and the words past the limit are left out
   expect shown(tab) == "C5 ".repeat(132) + "G5 E5" and not tab.is_visible(too_long)
 }
 
+// Each word has the notes that it spells, and the gap that follows it. Some of their characters
+// take several bytes, and so does the arrow that pads the text.
+const sliding_words: List<(Text, Text, Text)> = [
+  ("E♭5", "E♭5", ","),
+  ("la🎵", "", " \n"),
+  ("EDC6", "E5 D5 C6", "\u{a0}"),
+  ("G", "G5", " - "),
+]
+
+test "wherever the limit falls, each word is read whole or left out with a warning" {
+  var text = "→".repeat(each(380..=401)), read = List<Text>(), skipped = List<Text>()
+  var is_any_left_out = false
+  for (word, spelled, gap) in sliding_words {
+    text += word
+    if text.char_count() > 400 {
+      is_any_left_out = true
+    } else if spelled.is_empty() {
+      skipped.push("Skipped “{word}”. {how_to_write}")
+    } else {
+      read.push(spelled)
+    }
+
+    text += gap
+  }
+
+  tab = open_with_tune("")
+  tab.paste("Your tune", text)
+  expect shown(tab) == read.join(" ") and tab.texts(css(".skipped")) == skipped
+  expect tab.is_visible(too_long) == is_any_left_out
+  expect tab.value("Your tune") == text
+}
+
 test "the wind's share counts the tune's steps in their own direction" {
   tab = open_with_tune("C D E")
   play_for(tab, 15s)
