@@ -101,7 +101,7 @@ No proof rules out a panic, and most say nothing of a call that has one. Those a
 - The last tube hangs beside the first. A repeated note in a tune counts for no order.
 - A typed note with no octave means the lowest hung tube of that name, or else the one in the fifth octave. Of the tubes that the tune names with an octave, the fifth octave's counts as hung and the others don't. So `G G4` is two notes, both before and after what's missing is hung.
 - Text that's only spaces counts as emptied, and the shift's buttons show once there's some text. An offer's shift counts from the tune as written, and not from the present shift.
-- A tune has at most 400 characters, and a longer paste is cut short.
+- The field keeps all that's typed or pasted, but only the words that end within its first 400 characters are read. The panel says so whenever a word is left out. A character is a Unicode code point, so ♭ counts as one.
 - A small b straight after a letter is a flat, so `gab` is G A♭, and `GAB` is three notes. A word is skipped, with a warning, if it has a small b straight after a flat, as in `Bbb`, or straight after an octave with no octave of its own, as in `E5b`. So `c5b4` is C5 B4.
 - If the hooks run out, "Hang what's missing" takes down tubes that the tune doesn't use, the last first. It names them before it's pressed.
 - The chime and the tune are kept in the browser. The records and Undo last until a reload, and Undo doesn't take back Clear.

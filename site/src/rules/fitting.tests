@@ -53,7 +53,7 @@ test "the offer is the first of the best, with the shifts listed as the ties go"
   var shifts: List<Shift> = [0, 12, -12, 24, -24, 36, -36]
   for size in 1..36 { shifts.extend([size, -size]) }
 
-  is_mixed = Set.of(words.map(word => word.1)).size == 2
+  is_mixed = Set.of(sheet.written.map(note => note.octave is none)).size == 2
   unshifted = sheet.tune(0, hung).notes
 
   var missing = Map<Shift, Int>(), allowed = List<Shift>()

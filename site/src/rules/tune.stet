@@ -7,8 +7,12 @@ pub const max_shift = 36
 // How many semitones up a whole tune is moved.
 pub type Shift = Int where -max_shift <= it <= max_shift
 
-// A tune as it was typed. `skipped` has the words that weren't notes.
-pub data Sheet { written: List<Written>, skipped: List<Text> }
+// Only the words that end within this many characters are read.
+pub const max_characters = 400
+
+// A tune as it was typed. `skipped` has the words that weren't notes, and it `is_too_long` if any
+// were left out for ending past the limit.
+pub data Sheet { written: List<Written>, skipped: List<Text>, is_too_long: Bool }
 
 // A note as it was typed. `semitone` counts up from C, and C♭ is -1.
 pub data Written { semitone: Int, octave: Int? }
@@ -87,16 +91,26 @@ pub proof fn ignores_hanging_order(
   claim written.note(shift, hung, asked_for) == written.note(shift, rehung, asked_for)
 }
 
+// Where to cut the text so that just the words that end within the limit are left.
+fn end_of_reading(text: Str) -> Int {
+  // It takes one more character to tell whether a word ends right at the limit.
+  head = text.first_chars(max_characters + 1)
+  if head.char_count() <= max_characters { return text.size }
+  head.bytes.find_last_where(byte => byte.is_space()) else 0
+}
+
 pub fn Sheet.read(text: Str) -> Sheet {
+  // Each separator is one character, so this doesn't move any word against the limit.
   var spaced: Text = text
   for separator in separators { spaced = spaced.replace(separator, " ") }
 
+  end = end_of_reading(spaced)
   var written = List<Written>(), skipped = List<Text>()
-  for word in spaced.words() {
+  for word in spaced[..end].words() {
     if read_word(word) is some(found) { written.extend(found) } else { skipped.push(word) }
   }
 
-  Sheet { written, skipped }
+  Sheet { written, skipped, is_too_long: not spaced[end..].trim().is_empty() }
 }
 
 // What the sheet means on these tubes, once it's been moved up by `shift` semitones.

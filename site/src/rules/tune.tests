@@ -99,8 +99,25 @@ test "every short word is read as just the notes that it spells, or else skipped
   }
 }
 
-test "every note's name reads back" (written: List<Note>, hung: List<Note>) {
-  expect tune_of(notes.names(written), hung) == Tune { notes: written }
+test "a word that's longer than the limit is left out whole, and so is a very long text's tail" {
+  for (text, count, is_too_long) in [
+    ("C".repeat(400), 400, false),
+    ("C".repeat(400) + ", ".repeat(1000), 400, false),
+    ("C".repeat(401), 0, true),
+    ("C5 ".repeat(100_000), 133, true),
+  ] {
+    sheet = Sheet.read(text)
+    expect (sheet.written.size, sheet.is_too_long) == (count, is_too_long)
+    expect sheet.skipped.is_empty()
+  }
+}
+
+test "every note's name reads back, as far as the limit" (written: List<Note>, hung: List<Note>) {
+  var within = copy written
+  while notes.names(within).char_count() > 400 { _ = within.pop() }
+  text = notes.names(written)
+  expect tune_of(text, hung) == Tune { notes: within }
+  expect Sheet.read(text).is_too_long == (within != written)
 }
 
 test "any text means the same, whatever order the tubes hang in" (
@@ -158,6 +175,12 @@ test "a shift moves a note with an octave exactly, and a letter alone by its nam
   expect notes.names(tune_of("Cb0 C B#9", pentatonic, shift: -36).notes) == "B-4 C5 C7"
 }
 
+// Two spellings of a long tune wouldn't reach the limit at the same note.
+fn read_word_by_word(text: Str) -> Sheet {
+  written = text.words().list().flat_map(word => Sheet.read(word).written)
+  Sheet { written, skipped: [], is_too_long: false }
+}
+
 test "a shifted tune is just what it would be if it had been typed" (
   words: List<(Letter, Octave?)>,
   hung: List<Note>,
@@ -175,7 +198,7 @@ test "a shifted tune is just what it would be if it had been typed" (
     }
   }
 
-  expect tune_of(text, hung, shift: shift) == tune_of(retyped, hung)
+  expect read_word_by_word(text).tune(shift, hung) == read_word_by_word(retyped).tune(0, hung)
 }
 
 test "every song can be read, and fits on a chime" {

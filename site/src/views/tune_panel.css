@@ -1,4 +1,5 @@
-textarea { min-height: 3.4rem; word-spacing: 0.15em }
+/* The field grows with its text, and a long paste would push its warning out of sight. */
+textarea { min-height: 3.4rem; max-height: 15rem; word-spacing: 0.15em }
 
 .songs {
   display: flex;

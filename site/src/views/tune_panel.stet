@@ -7,7 +7,7 @@ import ../rules/chime { max_tubes }
 import ../rules/draft { Draft }
 import ../rules/fitting
 import ../rules/notes { Note, Pitch }
-import ../rules/tune { Sheet, Shift, Song, Tune, max_shift }
+import ../rules/tune { Sheet, Shift, Song, Tune, max_characters, max_shift }
 import ../state/design
 import ../state/recording
 import ./note_colors { Chip }
@@ -25,6 +25,11 @@ pub view TunePanel() {
   if not @sheet.skipped.is_empty() {
     <p class="warning skipped">
       "Skipped “{@sheet.skipped.join(" ")}”. A note is a letter from A to G. Write the letter, at most one sharp or flat, and then the octave, as in Eb5."
+    </p>
+  }
+  if @sheet.is_too_long {
+    <p class="warning">
+      "Only the words that end within the first {max_characters} characters are read. The rest is left out."
     </p>
   }
   if not @typed.value.text.is_blank() { <ShiftButtons/> }
@@ -67,7 +72,6 @@ view TuneField() {
     <textarea
       aria-label="Your tune"
       rows="2"
-      maxlength="400"
       spellcheck="false"
       autocapitalize="off"
       placeholder="C E A G E C"

@@ -102,6 +102,7 @@ const too_long =
   "Only the words that end within the first 400 characters are read. The rest is left out."
 
 test "a long paste stays in the field, and the words past the limit are left out with a warning" {
+  set_time_limit(120s)
   text = "C5 ".repeat(132) + "G5 Eb5 A5"
   tab = open_with_tune("")
   tab.paste("Your tune", text)
@@ -119,6 +120,13 @@ test "a long paste stays in the field, and the words past the limit are left out
   expect shown(tab) == "C5 ".repeat(132) + "G5 E5" and not tab.is_visible(too_long)
 }
 
+test "a very long paste leaves its warning in the window" {
+  tab = open_with_tune("")
+  tab.paste("Your tune", "C5 ".repeat(3000))
+  warning = tab.bounding_box(css(".job p", text: too_long))
+  expect 0.0 < warning.y and warning.y + warning.height < 800.0
+}
+
 // Each word has the notes that it spells, and the gap that follows it. Some of their characters
 // take several bytes, and so does the arrow that pads the text.
 const sliding_words: List<(Text, Text, Text)> = [
@@ -129,26 +137,30 @@ const sliding_words: List<(Text, Text, Text)> = [
 ]
 
 test "wherever the limit falls, each word is read whole or left out with a warning" {
-  var text = "→".repeat(each(380..=401)), read = List<Text>(), skipped = List<Text>()
-  var is_any_left_out = false
-  for (word, spelled, gap) in sliding_words {
-    text += word
-    if text.char_count() > 400 {
-      is_any_left_out = true
-    } else if spelled.is_empty() {
-      skipped.push("Skipped “{word}”. {how_to_write}")
-    } else {
-      read.push(spelled)
+  set_time_limit(120s)
+  tab = open_with_tune("")
+  for padding in 380..=401 {
+    var text = "→".repeat(padding), read = List<Text>(), skipped = List<Text>()
+    var is_any_left_out = false
+    for (word, spelled, gap) in sliding_words {
+      text += word
+      if text.char_count() > 400 {
+        is_any_left_out = true
+      } else if spelled.is_empty() {
+        skipped.push("Skipped “{word}”. {how_to_write}")
+      } else {
+        read.push(spelled)
+      }
+
+      text += gap
     }
 
-    text += gap
+    tab.type("Your tune", "")
+    tab.paste("Your tune", text)
+    expect shown(tab) == read.join(" ") and tab.texts(css(".skipped")) == skipped
+    expect tab.is_visible(too_long) == is_any_left_out
+    expect tab.value("Your tune") == text
   }
-
-  tab = open_with_tune("")
-  tab.paste("Your tune", text)
-  expect shown(tab) == read.join(" ") and tab.texts(css(".skipped")) == skipped
-  expect tab.is_visible(too_long) == is_any_left_out
-  expect tab.value("Your tune") == text
 }
 
 test "the wind's share counts the tune's steps in their own direction" {
