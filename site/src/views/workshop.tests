@@ -1,5 +1,5 @@
 import json
-import test_tabs { BrowserTab, css, open_blank_tab, open_tab, wait }
+import test_tabs { BoundingBox, BrowserTab, css, open_blank_tab, open_tab, wait }
 import ../audio/speaker { Speaker }
 import ../helpers { SilentSpeaker, heard, hung, open_porch, play_for }
 import ../rules/chime { Chime }
@@ -163,4 +163,32 @@ test "a tab that slept can't move another's chime to a key that it doesn't reach
   tab.store(:local, "chime", saved_before_keys, is_heard: false)
   tab.type("Key", "G")
   expect chosen_key(tab) == "C" and hung(tab) == "G4 C5 F6" and tab.is_disabled("Undo")
+}
+
+fn right(box: BoundingBox) -> F64 { box.x + box.width }
+
+fn bottom(box: BoundingBox) -> F64 { box.y + box.height }
+
+fn is_inside(inner: BoundingBox, outer: BoundingBox) -> Bool {
+  outer.x <= inner.x
+    and right(inner) <= right(outer)
+    and outer.y <= inner.y
+    and bottom(inner) <= bottom(outer)
+}
+
+test "the names of 23 tubes on the rack are apart, and those in Hanging order are in their boxes" {
+  set_time_limit(120s)
+  var crowded = Chime(:major, :aluminum)
+  crowded.rehang([68, 70, 73, 75, 78, 80, 85, 87])
+  tab = open_porch()
+  tab.store(:local, "chime", json.encode(crowded))
+  tab.resize(each(320, 390, 1100), 740)
+
+  names = tab.bounding_boxes(css(".rack .name"))
+  expect names.size == 23
+  for at, name in names { expect not names[..at].any(other => name.overlaps(other)) }
+
+  boxes = tab.bounding_boxes(css(".order li"))
+  for at, chip in tab.bounding_boxes(css(".order .note-chip")) { expect is_inside(chip, boxes[at]) }
+  expect not tab.overflows_horizontally(css("html, .panel"))
 }
