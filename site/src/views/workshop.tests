@@ -1,4 +1,5 @@
 import json
+import random
 import test_tabs { BoundingBox, BrowserTab, css, open_blank_tab, open_tab, wait }
 import ../audio/speaker { Speaker }
 import ../helpers { SilentSpeaker, heard, hung, open_porch, play_for }
@@ -191,4 +192,56 @@ test "the names of 23 tubes on the rack are apart, and those in Hanging order ar
   boxes = tab.bounding_boxes(css(".order li"))
   for at, chip in tab.bounding_boxes(css(".order .note-chip")) { expect is_inside(chip, boxes[at]) }
   expect not tab.overflows_horizontally(css("html, .panel"))
+}
+
+// Some tubes are from outside the scale, which is what crowds the rack.
+fn drawn_chime(edit rng: random.Rng, scale: Scale) -> Chime {
+  key = notes.keys[rng.below(12)]
+  var drawn = Chime(scale, Metal.all[rng.below(4)], key: key)
+  var choices = notes.all().filter(note => rng.below(4) == 0 or not scale.has(key, note))
+  rng.shuffle(edit choices)
+  drawn.rehang(choices[..3 + rng.below(6)])
+  drawn
+}
+
+fn expect_clear_names(tab: BrowserTab) {
+  rack = tab.bounding_box(css(".rack"))
+  names = tab.bounding_boxes(css(".rack .name"))
+  pipes = tab.bounding_boxes(css(".rack .pipe"))
+  for at, name in names {
+    expect is_inside(name, rack) and is_inside(pipes[at], rack) and name.height >= 16.0
+
+    // It's centered on top of its own tube, and further from every other tube and name.
+    expect (name.x + right(name) - pipes[at].x - right(pipes[at])).abs() < 1.0
+    expect 0.0 <= pipes[at].y - bottom(name) <= 2.5
+    room = BoundingBox { x: name.x - 2.5, y: name.y - 8.0, width: name.width + 5.0, height: 24.0 }
+    expect names.count(it => it.overlaps(room)) == 1 and not pipes.any(it => it.overlaps(room))
+  }
+
+  boxes = tab.bounding_boxes(css(".order li"))
+  for at, chip in tab.bounding_boxes(css(".order .note-chip")) {
+    expect is_inside(chip, boxes[at]) and chip.height >= 22.0
+    expect boxes.count(box => box.overlaps(chip)) == 1
+  }
+
+  expect not tab.overflows_horizontally(css("html, .panel, .name, .order .note-chip"))
+}
+
+// The panel is at its narrowest at 320, and where the layout changes, at 736 and 1,056.
+test "any chime's names are clear, full size and with their own tubes, in any window" {
+  set_time_limit(180s)
+  var rng = random.new(1)
+  tab = open_porch()
+  for scale in Scale.all {
+    for chime in [
+      Chime(scale, :aluminum, key: notes.keys[rng.below(12)]),
+      drawn_chime(edit rng, scale),
+    ] {
+      tab.store(:local, "chime", json.encode(chime))
+      for width in [320, 736, 1056, 321 + rng.below(100), 421 + rng.below(1500)] {
+        tab.resize(width, 500)
+        expect_clear_names(tab)
+      }
+    }
+  }
 }
