@@ -98,6 +98,7 @@ No proof rules out a panic, and most say nothing of a call that has one. Those a
 - A swing and a touch belong to the hook, so a tube that's rehung in mid swing takes over those of its new place.
 - When two tubes collide, both sound and are recorded, the faster one first. The mallet's taps aren't recorded. Skipped minutes are recorded and not heard.
 - The map numbers its most frequent arrows, where there's room clear of the tubes and the other numbers. Pick a tube, or open All counts, for the rest.
+- The rack takes a second row when its names wouldn't fit on one, and Hanging order goes from four boxes a row to three on a narrow phone.
 - The last tube hangs beside the first. A repeated note in a tune counts for no order.
 - A typed note with no octave means the lowest hung tube of that name, or else the one in the fifth octave. Of the tubes that the tune names with an octave, the fifth octave's counts as hung and the others don't. So `G G4` is two notes, both before and after what's missing is hung.
 - Text that's only spaces counts as emptied, and the shift's buttons show once there's some text. An offer's shift counts from the tune as written, and not from the present shift.

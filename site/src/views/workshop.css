@@ -33,16 +33,19 @@
   box-shadow: 0 0 0 2px var(--background), 0 0 0 4px var(--primary);
 }
 
-.rack { display: flex; justify-content: center; height: 4.6rem }
+/* A browser that can't balance the rows fills the first one. */
+.rack { display: flex; flex-wrap: wrap; flex-wrap: balance; row-gap: 0.7rem; min-height: 4.6rem }
 
+/* There's room for a name in bold, so that hanging a tube doesn't move the others. */
 .rack button {
   display: flex;
-  flex: 1;
+  flex: 1 0 calc(var(--characters) * 0.56rem);
   flex-direction: column;
   align-items: center;
   justify-content: start;
   gap: 2px;
-  min-width: 0;
+  min-width: max-content;
+  padding-inline: 1.5px;
   opacity: 1;
 }
 
@@ -62,4 +65,11 @@
   background: linear-gradient(90deg, var(--metal-shade), var(--metal-shine) 60%, var(--metal-body));
 }
 
-.order { display: grid; grid-template-columns: repeat(4, minmax(0, 1fr)); gap: 0.3rem }
+/* Four to a row, or three where four wouldn't each hold a handle and a name. */
+.order {
+  display: grid;
+  grid-template-columns: repeat(auto-fill, minmax(max(4.4rem, 21%), 1fr));
+  gap: 0.3rem;
+}
+
+.order :global(li) { column-gap: 0; padding-inline: 2px }

@@ -95,6 +95,7 @@ view RackedTube(note: Note) {
   <button
     class="plain"
     style.--hue={hue(note)}
+    style.--characters={notes.name(note).char_count()}
     aria-label="Hang {notes.name(note)}"
     aria-pressed={@is_hung}
     disabled={if @is_hung { design.current.is_bare() } else { design.current.is_full() }}
