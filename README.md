@@ -6,10 +6,6 @@ Hang some tubes, fan a breeze through them, and learn which melodies their arran
     stet test           # with --scripts, it also listens to the built page in Chromium
     stet prove
 
-## A question for the owner
-
-**May keeping semitones apart cost the tune a step?** For now it may not. The ticket ranks orders by fewest sour pairs first, but SPEC.md says that a suggestion never has fewer steps side by side, and the ticket doesn't lift that rule. So on Hirajōshi in C, `D Eb` is offered an order that parts G5 from A♭5, and leaves D5 beside E♭5.
-
 ## Using it
 
 - **Fan it.** Turn the sound on, and sweep the pointer or a finger across the porch, or press Gust.
@@ -24,6 +20,7 @@ Hang some tubes, fan a breeze through them, and learn which melodies their arran
 
 - A sour pair is two tubes that hang side by side and are exactly one semitone apart, so C5 and B5 aren't one.
 - While "Keep semitones apart" is ticked, the suggestion is chosen from the orders that have at least as many of the tune's steps side by side as now. It has the fewest sour pairs, and then the most steps. Ticked or not, the first tube stays, and ties go to the order that moves the fewest tubes.
+- Parting a sour pair never lowers the score. So on Hirajōshi in C, `D Eb` is offered an order that parts G5 from A♭5, and leaves D5 beside E♭5.
 - It's suggested if it has fewer sour pairs than now, or as many and more steps. A tune with no steps gets no suggestion.
 - While it's ticked, the panel names the sour pairs that hang now, even with no tune. It names a suggestion's too, as still together or newly together, since one sour pair may be traded for another.
 - The box starts unticked, and is kept in the browser apart from the chime and the tune. Songs, edits and Undo leave it alone, and ticking it moves no tube.
@@ -31,7 +28,7 @@ Hang some tubes, fan a breeze through them, and learn which melodies their arran
 ## Keys and shifts
 
 - Choosing a key moves every tube alike, by the smallest move that reaches the key and stays within G4 to G6, downward on a tie. A key that no such move reaches can't be chosen. The order, the metal and the hanging points stay, and it's one step to undo.
-- Choosing a scale keeps the key, and hangs a fresh octave from the key's note between G4 and F♯5. The rack stocks the scale in that key.
+- Choosing a scale replaces the tubes without asking. It keeps the key, and hangs a fresh octave from the key's note between G4 and F♯5. The rack stocks the scale in that key.
 - A tune can be shifted by up to 36 semitones either way, and its text never changes. A note with an octave is that pitch plus the shift. One without has its name shifted, and then finds its tube as if the shifted tune had been typed.
 - A note outside G4 to G6 is out of reach. It's shown by its true name, it's silent in Play, and its steps count but are never side by side. "Hang what's missing" isn't offered while there is one.
 - The best shift puts every note within reach, and leaves the fewest different notes without a tube. Ties go to whole octaves, zero included, then to the shift nearest zero, then upward. It's offered if the present shift has a note out of reach, or leaves more notes without a tube.
@@ -82,12 +79,16 @@ Hang some tubes, fan a breeze through them, and learn which melodies their arran
 - *Proved:* Of the shifts that "Keys and shifts" allows, none leaves fewer different notes without a tube, and ties go as it says. There's an offer exactly when one of them would do better than the present shift.
 - *Proved:* A tune is found unreachable exactly when no shift brings it within reach. It's found to need octaves exactly when it's out of reach, and only shifts that can't be offered would bring it within.
 
+**Each word that's typed is either read whole, or left out with a warning.**
+
+- *Only tested:* That rule, on short words against a plain model, and on words that cross the 400th character.
+
 **The rules on suggestions and shifts share two gaps,** which are only tested.
 
 - *Reading the tune.* The proofs take its notes as given. They don't cover turning the text into notes, or which tube a note with no octave means. Nor do they show that a tune means the same notes after a suggestion is taken, or what's missing is hung.
 - *The controls.* No proof says that the panels show those answers, or that the buttons and the box do what they say. Nor that the key, the shift and the box are saved, or that older saves open.
 
-It's also proved that a chime has three to eight tubes, each with its own note, and that the mallet wakes the speaker before it sounds. Everything else is only tested, including the pitches, the ring times, the favorite phrases, and that the wind tends to go from a tube to its neighbor. Only the test of suspensions listens to the audio itself.
+It's also proved that a chime has three to eight tubes, each with its own note, and that the mallet wakes the speaker before it sounds. Everything else is only tested, including the pitches, the ring times, the favorite phrases, that the names on the rack and in Hanging order are clear in windows from 320 pixels up, and that the wind tends to go from a tube to its neighbor. Only the test of suspensions listens to the audio itself.
 
 No proof rules out a panic, and most say nothing of a call that has one. Those about the whole page assume that its vars and tasks behave as Stet's experimental model says. A saved chime is checked at run time, as it's read, and so is a scale's octave, as it's hung.
 
@@ -100,6 +101,7 @@ No proof rules out a panic, and most say nothing of a call that has one. Those a
 - The map numbers its most frequent arrows, where there's room clear of the tubes and the other numbers. Pick a tube, or open All counts, for the rest.
 - The rack takes a second row when its names wouldn't fit on one, and Hanging order goes from four boxes a row to three on a narrow phone.
 - The last tube hangs beside the first. A repeated note in a tune counts for no order.
+- The wind's share counts each different step of the tune once, and the score counts a step each time the tune has it. So the share can fall when the score rises.
 - A typed note with no octave means the lowest hung tube of that name, or else the one in the fifth octave. Of the tubes that the tune names with an octave, the fifth octave's counts as hung and the others don't. So `G G4` is two notes, both before and after what's missing is hung.
 - Text that's only spaces counts as emptied, and the shift's buttons show once there's some text. An offer's shift counts from the tune as written, and not from the present shift.
 - The field keeps all that's typed or pasted, but only the words that end within its first 400 characters are read. The panel says so whenever a word is left out. A character is a Unicode code point, so ♭ counts as one.
@@ -110,6 +112,6 @@ No proof rules out a panic, and most say nothing of a call that has one. Those a
 
 ## The code
 
-In site/src, rules/ has the physics and most of the claims, with no vars or views. state/ has what the page remembers, views/ draws it, and audio/ makes the sound. The claims that join them up are on `advance` in state/porch.stet, and at the top of app.stet. `stet prove --list-claims` lists them all.
+In site/src, rules/ has the physics and most of the claims, with no vars or views. state/ has what the page remembers, views/ draws it, and audio/ makes the sound. The claims that join them up are on `advance` in state/porch.stet, and at the top of app.stet. `stet prove --list-claims` lists them all. test/ has the script that suspends the sound and listens, which is in JavaScript because a page test can do neither.
 
 It uses Stet's look, icons, tabs, dialog, sortable, data_table and undo. It leaves out toasts, since Undo is always on show; tooltips, since the hints are written out where a finger can get them too; and shortcuts, since there are too few commands to need them.
