@@ -48,7 +48,7 @@ async function tapAtEndOfCall(wake, delay) {
   return listen(1.5)
 }
 
-// Play makes the page's first sound, so there's no mixer until it's pressed.
+// The click makes the page's first sound, so there's no mixer until then.
 async function firstSound(wake) {
   await press("Still")
   await sleep(0.5)

@@ -20,7 +20,8 @@ async function serve(request, response) {
 
 // Gives `use` a function that runs some code in a page of its own, and returns the code's result.
 export async function withChromium(use) {
-  const server = createServer(serve).listen(process.env.PORT, "127.0.0.1")
+  const server = createServer(serve).listen(0, "127.0.0.1")
+  await once(server, "listening")
   const profile = mkdtempSync(join(tmpdir(), "chimes-"))
   const chromium = spawn(
     process.env.CHROME_PATH ?? "chromium",
@@ -52,7 +53,7 @@ export async function withChromium(use) {
     const { sessionId } = await send("Target.attachToTarget", { targetId, flatten: true })
     await send("Page.enable", {}, sessionId)
     await send("Page.addScriptToEvaluateOnNewDocument", { source: ear }, sessionId)
-    await send("Page.navigate", { url: `http://127.0.0.1:${process.env.PORT}/` }, sessionId)
+    await send("Page.navigate", { url: `http://127.0.0.1:${server.address().port}/` }, sessionId)
     const call = { expression: code, userGesture: true, awaitPromise: true, returnByValue: true }
     const { result, exceptionDetails } = await send("Runtime.evaluate", call, sessionId)
     await send("Target.disposeBrowserContext", { browserContextId })
