@@ -14,10 +14,10 @@ async function breezeWhileSuspended() {
   await sleep(20)
   const isRecorded = strikeCount() > counted
   clickPorch()
-  const afterClick = await listen(1)
+  const afterClick = await listen()
   await suspend()
   await press("Tap it")
-  return { isRecorded, afterClick, afterTap: await listen(1) }
+  return { isRecorded, afterClick, afterTap: await listen() }
 }
 
 // A tube is ringing when a call begins. The mallet and the wind strike during it, and each asks in
@@ -34,7 +34,7 @@ async function strikesDuringCall(wake, delay) {
   await sleep(20)
   consent = () => sleep(delay)
   await wake()
-  return listen(1.5)
+  return listen()
 }
 
 // The next click comes so soon that the tap could still be waiting for the sound.
@@ -45,7 +45,7 @@ async function tapAtEndOfCall(wake, delay) {
   await press("Work on D5")
   consent = () => sleep(delay)
   await wake()
-  return listen(1.5)
+  return listen()
 }
 
 // The click makes the page's first sound, so there's no mixer until then.
@@ -53,7 +53,7 @@ async function firstSound(wake) {
   await press("Still")
   await sleep(0.5)
   await wake()
-  return listen(1.5)
+  return listen()
 }
 
 const byItself = () => audio.resumeUnasked()
@@ -81,7 +81,7 @@ const wakings = [
 
 await withChromium(async runInPage => {
   async function expectToHear(expected, session, wake, delay) {
-    const heard = await runInPage(`(${session})(${wake}, ${delay})`)
+    const heard = await runInPage(`prepareAudio().then(() => (${session})(${wake}, ${delay}))`)
     if (isDeepStrictEqual(heard, expected)) return
     console.error(session.name, wake?.name ?? "", delay ?? "", "gave", heard, "and not", expected)
     process.exitCode = 1

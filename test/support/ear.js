@@ -20,23 +20,20 @@ let audio, blocks = [], listeningFrom = 0
 // The page's requests to resume are granted once this has resolved.
 let consent = async () => {}
 
-window.AudioContext = class extends AudioContext {
-  #speaker = new GainNode(this)
+// The page's context is made ahead of time, and left asleep, so that the eardrum misses nothing.
+async function prepareAudio() {
+  audio = new AudioContext()
+  await audio.audioWorklet.addModule("/eardrum.js")
+  await audio.suspend()
+  const options = { channelCount: 1, channelCountMode: "explicit" }
+  const eardrum = new AudioWorkletNode(audio, "eardrum", options)
+  eardrum.port.onmessage = ({ data }) => blocks.push(data)
+  eardrum.connect(audio.destination)
+  Object.defineProperty(audio, "destination", { value: eardrum })
 
-  constructor() {
-    super()
-    audio = this
-    this.audioWorklet.addModule("/eardrum.js").then(() => {
-      const options = { channelCount: 1, channelCountMode: "explicit" }
-      const eardrum = new AudioWorkletNode(this, "eardrum", options)
-      eardrum.port.onmessage = ({ data }) => blocks.push(data)
-      this.#speaker.connect(eardrum).connect(super.destination)
-    })
-  }
-
-  get destination() { return this.#speaker }
-  resume() { return consent().then(() => super.resume()) }
-  resumeUnasked() { return super.resume() }
+  audio.resumeUnasked = audio.resume
+  audio.resume = () => consent().then(() => audio.resumeUnasked())
+  window.AudioContext = class { constructor() { return audio } }
 }
 
 async function suspend() {
@@ -57,10 +54,12 @@ function levelAt(hertz, samples) {
   return 2 * Math.hypot(x, y) / samples.length
 }
 
-// What's heard in the first seconds after a suspension: the tubes in the order that they began,
-// with a + between those that began together, or else "silence" or "noise".
-async function listen(seconds) {
-  await until(() => blocks.at(-1)?.time > listeningFrom + seconds)
+// What's heard from the end of a suspension until a second after the mallet is done: the tubes in
+// the order that they began, with a + between those that began together, or "silence" or "noise".
+async function listen() {
+  await until(() => audio.state === "running" && !findButton("Stop playing"))
+  const end = audio.currentTime + 1
+  await until(() => blocks.at(-1)?.time > end)
   const samples = blocks.filter(block => block.time >= listeningFrom).flatMap(block => [...block.samples])
   if (samples.every(sample => Math.abs(sample) < 0.0001)) return "silence"
 
@@ -77,11 +76,12 @@ async function listen(seconds) {
   return [...chords.values()].map(names => names.join("+")).join(" ") || "noise"
 }
 
+const findButton = label => [...document.querySelectorAll("button")]
+  .find(button => (button.ariaLabel ?? button.textContent.trim()) === label)
+
 async function press(label) {
-  const find = () => [...document.querySelectorAll("button")]
-    .find(button => (button.ariaLabel ?? button.textContent.trim()) === label)
-  await until(find)
-  find().click()
+  await until(() => findButton(label))
+  findButton(label).click()
   await sleep(0)
 }
 
