@@ -88,7 +88,7 @@ Hang some tubes, fan a breeze through them, and learn which melodies their arran
 - *Reading the tune.* The proofs take its notes as given. They don't cover turning the text into notes, or which tube a note with no octave means. Nor do they show that a tune means the same notes after a suggestion is taken, or what's missing is hung.
 - *The controls.* No proof says that the panels show those answers, or that the buttons and the box do what they say. Nor that the key, the shift and the box are saved, or that older saves open.
 
-It's also proved that a chime has three to eight tubes, each with its own note, and that the mallet wakes the speaker before it sounds. Everything else is only tested, including the pitches, the ring times, the favorite phrases, that the names on the rack and in Hanging order are clear in windows from 320 pixels up, and that the wind tends to go from a tube to its neighbor. Only the test of suspensions listens to the audio itself.
+It's also proved that a chime has three to eight tubes, each with its own note, and that the mallet asks the speaker to wake before it sounds. Everything else is only tested, including the pitches, the ring times, the favorite phrases, that the names on the rack and in Hanging order are clear in windows from 320 pixels up, and that the wind tends to go from a tube to its neighbor. Only the test of suspensions listens to the audio itself.
 
 No proof rules out a panic, and most say nothing of a call that has one. Those about the whole page assume that its vars and tasks behave as Stet's experimental model says. A saved chime is checked at run time, as it's read, and so is a scale's octave, as it's hung.
 
