@@ -1,6 +1,6 @@
 import test_tabs { becomes_true, css, open_blank_tab, wait }
 import ./audio/speaker { Speaker }
-import ./helpers { SilentSpeaker, open_porch }
+import ./helpers { SilentSpeaker, open_porch, show_tune_panel }
 
 with test_tabs, Speaker = SilentSpeaker {}
 
@@ -25,7 +25,7 @@ test "on a phone, the offer is above the suggested order, and the widest shift f
   tab = open_porch()
   tab.resize(360, 740)
   tab.store(:local, "tune", `{"text":"C E A G E C Db0","shift":-36}`)
-  tab.click("Favor a tune")
+  show_tune_panel(tab)
   expect tab.is_visible("Down 36 semitones") and not tab.overflows_horizontally(css("html, .panel"))
   tab.type("Your tune", "C E A G E C C6")
   expect tab.bounding_box(css(".offer")).y < tab.bounding_box(css(".suggestion")).y

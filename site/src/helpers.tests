@@ -1,6 +1,11 @@
+import json
 import test_tabs { BrowserTab, css, open_tab, wait }
-import ./rules/notes { Note }
 import ./audio/speaker { Speaker, Tone }
+import ./rules/chime { Chime }
+import ./rules/notes { Note }
+
+// The chime that the page starts with, which is C5 D5 E5 G5 A5 C6.
+pub fn pentatonic() -> Chime { Chime(:major_pentatonic, :aluminum) }
 
 // Opens the page in still air, with few frames, so that a long wait is quick.
 pub fn open_porch() -> BrowserTab {
@@ -8,6 +13,30 @@ pub fn open_porch() -> BrowserTab {
   tab.set_frame_rate(10)
   tab.click("Still")
   tab
+}
+
+pub fn show_tune_panel(tab: BrowserTab) { tab.click("Favor a tune") }
+
+pub fn open_tune_panel() -> BrowserTab {
+  tab = open_porch()
+  show_tune_panel(tab)
+  tab
+}
+
+pub fn open_with_tune(text: Str) -> BrowserTab {
+  tab = open_tune_panel()
+  tab.type("Your tune", text)
+  tab
+}
+
+pub fn reload_to_tune_panel(tab: BrowserTab) {
+  tab.reload()
+  show_tune_panel(tab)
+}
+
+// Saves a chime as another tab would. A tab that's asleep doesn't hear of it.
+pub fn store_chime(tab: BrowserTab, saved: Chime, is_heard: Bool = true) {
+  tab.store(:local, "chime", json.encode(saved), is_heard: is_heard)
 }
 
 // The notes round the map.
@@ -38,12 +67,13 @@ pub fn heard_pairs() -> Map<(Text, Text), Int> {
   pairs
 }
 
-pub data SilentSpeaker {}
+// One that never wakes is like a phone's during a call.
+pub data SilentSpeaker { wakes: Bool = true }
 
 pub SilentSpeaker is Speaker {
   fn turn_on(self) -> Bool { true }
   fn turn_off(self) {}
-  fn is_awake(self) -> Bool { true }
+  fn is_awake(self) -> Bool { @wakes }
   fn play(self, _tone: Tone) {}
   fn set_wind(self, _strength: F64) {}
 }

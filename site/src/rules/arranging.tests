@@ -88,7 +88,8 @@ test "with semitones kept apart, the suggestion is the best that loses no steps,
   expect (suggested is none) == (chosen == order)
 }
 
-// The orders as the search has always met them, which settles the last ties.
+// Of two orders that tie in all else, the one that's earlier in this list is suggested. Each place
+// keeps its own tube first, and then swaps with each later place in turn.
 fn orders_in_turn(order: [Note], settled: Size) -> List<List<Note>> {
   if settled == order.size { return [order] }
   var found = List<List<Note>>()

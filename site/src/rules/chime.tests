@@ -1,6 +1,5 @@
 import json
-
-fn pentatonic() -> Chime { Chime(:major_pentatonic, :brass) }
+import ../helpers { pentatonic }
 
 test "every scale makes a chime, in every key" {
   (scale, key) = (each(Scale.all), each(notes.keys))

@@ -1,6 +1,8 @@
-const pentatonic: List<Note> = [72, 74, 76, 79, 81, 84]
+import ../helpers { pentatonic }
 
-fn fit_of(text: Str, present: Shift = 0) -> Fit { fit(Sheet.read(text), present, pentatonic) }
+fn fit_of(text: Str, present: Shift = 0) -> Fit {
+  fit(Sheet.read(text), present, pentatonic().order())
+}
 
 test "ties go to whole octaves, then to the shift nearest zero, then upward" {
   expect fit_of("D4 G4 B4 G4 B4 A4 G4 E4 D4") == :offer(12)

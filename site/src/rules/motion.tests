@@ -1,9 +1,8 @@
+import ../helpers { pentatonic }
 import ./chime { Chime }
 import ./notes { Scale }
 import ./tubes { Metal }
 import ./wind { Breeze }
-
-fn pentatonic() -> Rig { Rig(Chime(:major_pentatonic, :aluminum)) }
 
 fn listen(rig: Rig, breeze: Breeze, seconds: F64) -> List<Strike> {
   var motion = Motion(rig), air = Wind { breeze }
@@ -11,14 +10,14 @@ fn listen(rig: Rig, breeze: Breeze, seconds: F64) -> List<Strike> {
 }
 
 test "still air is silent, and a brisk breeze plays more than a light one" {
-  counts = Breeze.all.map(breeze => listen(pentatonic(), breeze, 30.0).size)
+  counts = Breeze.all.map(breeze => listen(Rig(pentatonic()), breeze, 30.0).size)
   expect counts[0] == 0 and 10 < counts[1] and 2 * counts[1] < counts[2]
 }
 
 test "the strikes are the same however the time is cut into frames" {
-  var motion = Motion(pentatonic()), air = Wind { breeze: :brisk }, strikes = List<Strike>()
+  var motion = Motion(Rig(pentatonic())), air = Wind { breeze: :brisk }, strikes = List<Strike>()
   for frame in 1..=70 { strikes.extend(motion.run(edit air, F64(frame) / 7.0)) }
-  expect strikes == listen(pentatonic(), :brisk, 10.0)
+  expect strikes == listen(Rig(pentatonic()), :brisk, 10.0)
 }
 
 // The page's suggestions rest on this. By chance, two strikes in every `count` would be neighbors.
@@ -37,13 +36,14 @@ test "a breeze strikes every tube, and a tube's neighbors follow it far more oft
 }
 
 test "a striker that's wedged against every tube doesn't chatter in a breeze" {
-  wedged = Rig { ..pentatonic(), striker_radius: pentatonic().radius + 10.0 }
+  rig = Rig(pentatonic())
+  wedged = Rig { ..rig, striker_radius: rig.radius + 10.0 }
   expect listen(wedged, :light, 30.0).is_empty()
 }
 
 test "when one tube hits another both sound, the faster first, and the other swings away" {
   (thrown, hit) = each((0, 1), (1, 0))
-  rig = pentatonic()
+  rig = Rig(pentatonic())
   var motion = Motion(rig), air = Wind { breeze: :still }
   toward = (rig.tubes[hit].hook - rig.tubes[thrown].hook).direction()
   motion.swings[thrown + 1].velocity = toward * 500.0
@@ -53,7 +53,7 @@ test "when one tube hits another both sound, the faster first, and the other swi
 }
 
 test "a strong gust knocks tubes together, and afterward the chime comes to rest" {
-  var motion = Motion(pentatonic()), air = Wind { breeze: :still }
+  var motion = Motion(Rig(pentatonic())), air = Wind { breeze: :still }
   air.fan(Vector { x: 3.0 })
   strikes = motion.run(edit air, 15.0)
 
@@ -102,7 +102,7 @@ fn one_step(edit motion: Motion) -> List<Note> {
 }
 
 test "a tube that's shoved into the striker at every step sounds once, until it has come away" {
-  var motion = Motion(pentatonic()), counts = List<Int>()
+  var motion = Motion(Rig(pentatonic())), counts = List<Int>()
   for depth in [16.0, 16.0, 15.0, 16.0, 10.0, 16.0, 16.0] {
     counts.push(shove(edit motion, depth).size)
   }
@@ -122,7 +122,7 @@ table Alteration | first: Note | second: Note | last: Note {
 }
 
 fn altered(alteration: Alteration) -> Rig {
-  var design = Chime(:major_pentatonic, :aluminum)
+  var design = pentatonic()
   match alteration {
     :nothing => {}
     :metal => design.set_metal(:copper)
@@ -143,19 +143,19 @@ fn altered(alteration: Alteration) -> Rig {
 
 test "altering a chime in mid swing doesn't sound its resting contacts again" {
   other = altered(each(Alteration.all))
-  var motion = Motion(pentatonic()), air = Wind { breeze: :brisk }, strikes = List<Strike>()
+  var motion = Motion(Rig(pentatonic())), air = Wind { breeze: :brisk }, strikes = List<Strike>()
   for frame in 1..=2400 {
     motion.refit(other)
-    motion.refit(pentatonic())
+    motion.refit(Rig(pentatonic()))
     strikes.extend(motion.run(edit air, F64(frame) / 120.0))
   }
 
-  expect strikes == listen(pentatonic(), :brisk, 20.0)
+  expect strikes == listen(Rig(pentatonic()), :brisk, 20.0)
 }
 
 test "a tube that's altered against the striker is silent until it comes away, and then has its new note" {
   alteration = each(Alteration.all)
-  var motion = Motion(pentatonic())
+  var motion = Motion(Rig(pentatonic()))
   expect shove(edit motion, 16.0) == [84]
   motion.refit(altered(alteration))
   for depth in [16.0, 15.0, 16.0, 10.0] { expect shove(edit motion, depth).is_empty() }
@@ -164,7 +164,7 @@ test "a tube that's altered against the striker is silent until it comes away, a
 
 test "two tubes that are altered while they touch are silent until they part" {
   alteration = each(Alteration.all)
-  var motion = Motion(pentatonic())
+  var motion = Motion(Rig(pentatonic()))
   expect shove_aside(edit motion, 35.0) == [72, 74]
   motion.refit(altered(alteration))
   for distance in [35.0, 34.0, 35.0, 30.0] { expect shove_aside(edit motion, distance).is_empty() }
@@ -173,17 +173,17 @@ test "two tubes that are altered while they touch are silent until they part" {
 
 test "an altered chime swings with its new weights and cords" {
   alteration = each(Alteration.all)
-  var motion = Motion(pentatonic()), air = Wind { breeze: :brisk }
+  var motion = Motion(Rig(pentatonic())), air = Wind { breeze: :brisk }
   motion.refit(altered(alteration))
   strikes = motion.run(edit air, 10.0)
   expect strikes == listen(altered(alteration), :brisk, 10.0)
-  expect (strikes == listen(pentatonic(), :brisk, 10.0)) == (alteration == :nothing)
+  expect (strikes == listen(Rig(pentatonic()), :brisk, 10.0)) == (alteration == :nothing)
 }
 
 test "with more or fewer tubes a swinging chime starts from rest, with nothing touching" {
   var design = Chime(:major, :steel)
   design.rehang(Scale.major.octave(0)[..each(3, 4, 5, 7, 8)])
-  var motion = Motion(pentatonic()), air = Wind { breeze: :brisk }
+  var motion = Motion(Rig(pentatonic())), air = Wind { breeze: :brisk }
   expect not motion.run(edit air, 5.0).is_empty()
   motion.refit(Rig(design))
   air.breeze = :still

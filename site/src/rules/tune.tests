@@ -1,11 +1,12 @@
 import ./chime { Chime }
 import ./notes { Scale }
 
-const pentatonic: List<Note> = [84, 72, 74, 76, 79, 81]
+// C6 hangs before C5, so that the first tube of a name can't pass for the lowest.
+const c6_first: List<Note> = [84, 72, 74, 76, 79, 81]
 
 fn tune_of(text: Str, hung: [Note], shift: Shift = 0) -> Tune { Sheet.read(text).tune(shift, hung) }
 
-fn spelled(text: Str) -> Text { notes.names(tune_of(text, pentatonic).notes) }
+fn spelled(text: Str) -> Text { notes.names(tune_of(text, c6_first).notes) }
 
 test "notes can be in either case, and be set apart in several ways or not at all" {
   expect spelled(each("E D C D", " e,d | c-d\n", "EDCD", "E → D C D.")) == "E5 D5 C5 D5"
@@ -21,10 +22,10 @@ test "a letter alone is the lowest tube of that name, and one that's out of reac
 }
 
 test "a note that's out of reach is listed apart from the missing ones, and stops them being hung" {
-  tune = tune_of("Ab6 G6 G4 F#4 Gb4", pentatonic)
+  tune = tune_of("Ab6 G6 G4 F#4 Gb4", c6_first)
   expect notes.names(tune.out_of_reach()) == "F♯4 A♭6"
-  expect notes.names(tune.missing_from(pentatonic)) == "G4 G6"
-  expect tune.completed(pentatonic) is none
+  expect notes.names(tune.missing_from(c6_first)) == "G4 G6"
+  expect tune.completed(c6_first) is none
 }
 
 test "a letter alone isn't a high or low tube that the tune gives an octave" {
@@ -34,13 +35,13 @@ test "a letter alone isn't a high or low tube that the tune gives an octave" {
 
 test "a word that isn't all notes is skipped whole" {
   sheet = Sheet.read("C doh H é C55 D")
-  expect sheet.tune(0, pentatonic).notes == [72, 74] and sheet.skipped == ["doh", "H", "é", "C55"]
+  expect sheet.tune(0, c6_first).notes == [72, 74] and sheet.skipped == ["doh", "H", "é", "C55"]
 }
 
 test "a small b that may be a misplaced flat isn't read as a B" {
   word = each("E5b", "Bbb", "Bbb4", "E♭b", "E5bG", "E5bb", "E5b#")
   sheet = Sheet.read("C5 {word} G5")
-  expect sheet.tune(0, pentatonic).notes == [72, 79] and sheet.skipped == [word]
+  expect sheet.tune(0, c6_first).notes == [72, 79] and sheet.skipped == [word]
 }
 
 test "any other b is a flat straight after a letter, and otherwise a B" {
@@ -130,10 +131,10 @@ test "any text means the same, whatever order the tubes hang in" (
 }
 
 test "missing notes are added, and unused tubes make way only when there's no room" {
-  expect tune_of("B F C F", pentatonic).completed(pentatonic) == some(pentatonic + [77, 83])
-  expect tune_of("A F B G4", pentatonic).completed(pentatonic).map(order => notes.names(order))
+  expect tune_of("B F C F", c6_first).completed(c6_first) == some(c6_first + [77, 83])
+  expect tune_of("A F B G4", c6_first).completed(c6_first).map(order => notes.names(order))
     == "C6 C5 D5 E5 A5 G4 F5 B5"
-  expect tune_of("C C# D Eb E F F# G A", pentatonic).completed(pentatonic) is none
+  expect tune_of("C C# D Eb E F F# G A", c6_first).completed(c6_first) is none
 }
 
 test "any tune of up to eight notes can have what's missing hung" (
@@ -171,8 +172,8 @@ test "any typed tune means the same once what's missing has been hung" (
 }
 
 test "a shift moves a note with an octave exactly, and a letter alone by its name" {
-  expect notes.names(tune_of("G G4 G5 C4 D6 Cb", pentatonic, shift: 5).notes) == "C5 C5 C6 F4 G6 E5"
-  expect notes.names(tune_of("Cb0 C B#9", pentatonic, shift: -36).notes) == "B-4 C5 C7"
+  expect notes.names(tune_of("G G4 G5 C4 D6 Cb", c6_first, shift: 5).notes) == "C5 C5 C6 F4 G6 E5"
+  expect notes.names(tune_of("Cb0 C B#9", c6_first, shift: -36).notes) == "B-4 C5 C7"
 }
 
 // Two spellings of a long tune wouldn't reach the limit at the same note.
@@ -203,7 +204,7 @@ test "a shifted tune is just what it would be if it had been typed" (
 
 test "every song can be read, and fits on a chime" {
   sheet = Sheet.read(each(Song.all).text)
-  expect sheet.skipped.is_empty() and sheet.tune(0, pentatonic).completed(pentatonic) is not none
+  expect sheet.skipped.is_empty() and sheet.tune(0, c6_first).completed(c6_first) is not none
 }
 
 test "every song has the same notes whatever is hung" (hung: List<Note>) {

@@ -1,8 +1,7 @@
-import json
 import random
 import test_tabs { BrowserTab }
 import ../audio/speaker { Speaker }
-import ../helpers { SilentSpeaker, open_porch }
+import ../helpers { SilentSpeaker, open_porch, store_chime }
 import ../rules/notes { Scale }
 
 with test_tabs, Speaker = SilentSpeaker {}
@@ -19,13 +18,13 @@ test "Undo takes back each drag that changed the chime, as far as another tab's 
   set_time_limit(180s)
   var rng = random.new(1), to_undo = List<Text?>()
   tab = open_porch()
-  tab.store(:local, "chime", json.encode(Chime(:major, :brass)))
+  store_chime(tab, Chime(:major, :brass))
   tab.click("Cut and drill")
   for _ in 0..40 {
     earlier = tab.stored(:local, "chime")
     match rng.below(8) {
       0 => {
-        tab.store(:local, "chime", json.encode(Chime(Scale.all[rng.below(3)], :steel)))
+        store_chime(tab, Chime(Scale.all[rng.below(3)], :steel))
         if tab.stored(:local, "chime") != earlier { to_undo.clear() }
       }
       1 | 2 => if to_undo.pop() is some(expected) {

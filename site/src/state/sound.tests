@@ -1,6 +1,6 @@
 import test_tabs { css, wait }
 import ../audio/speaker { Speaker }
-import ../helpers { SilentSpeaker, heard, open_porch }
+import ../helpers { SilentSpeaker, heard, open_porch, open_with_tune }
 
 with test_tabs, Speaker = SilentSpeaker {}
 
@@ -59,9 +59,7 @@ test "a tube that's hung again doesn't light up for an old blow" {
 
 test "the mallet waits for a speaker that's slow to wake, and then keeps its pace" {
   (control, first, both) = each(("Tap it", "C5", "C5"), ("Play your tune", "E5", "E5 D5"))
-  tab = open_porch()
-  tab.click("Favor a tune")
-  tab.type("Your tune", "E D")
+  tab = open_with_tune("E D")
   if control == "Tap it" { tab.click("Cut and drill") }
   for _ in 0..100 { Speaker.is_awake.answer_next(false) }
   tab.click(control)
@@ -73,20 +71,9 @@ test "the mallet waits for a speaker that's slow to wake, and then keeps its pac
   expect heard().join(" ") == both
 }
 
-data SleepingSpeaker {}
-
-SleepingSpeaker is Speaker {
-  fn turn_on(self) -> Bool { true }
-  fn turn_off(self) {}
-  fn is_awake(self) -> Bool { false }
-  fn play(self, _tone: Tone) {}
-  fn set_wind(self, _strength: F64) {}
-}
-
-test "a tune waits only once for a speaker that never wakes" with Speaker = SleepingSpeaker {} {
-  tab = open_porch()
-  tab.click("Favor a tune")
-  tab.type("Your tune", "E D C")
+test "a tune waits only once for a speaker that never wakes"
+    with Speaker = SilentSpeaker { wakes: false } {
+  tab = open_with_tune("E D C")
   tab.click("Play your tune")
   wait(3s)
   expect tab.count(css(".glow")) == 3 and tab.is_visible("Stop playing")

@@ -1,6 +1,6 @@
 import test_tabs { BoundingBox, BrowserTab, css, wait }
 import ../audio/speaker { Speaker }
-import ../helpers { SilentSpeaker, heard, heard_pairs, open_porch, play_for }
+import ../helpers { SilentSpeaker, heard, heard_pairs, open_porch, open_with_tune, play_for }
 import ../rules/vector { Vector }
 
 with test_tabs, Speaker = SilentSpeaker {}
@@ -140,9 +140,7 @@ fn shows_record(tab: BrowserTab, played: [Text]) -> Bool {
 }
 
 test "rehung in mid swing, each order has just its own strikes, and Clear leaves the other's" {
-  tab = open_porch()
-  tab.click("Favor a tune")
-  tab.type("Your tune", "C E A")
+  tab = open_with_tune("C E A")
   tab.click("Turn sound on")
   tab.click("Brisk")
   wait(6s)

@@ -1,17 +1,12 @@
-import json
 import test_tabs { BrowserTab, css, open_tab, wait }
 import ../audio/speaker { Speaker }
-import ../helpers { SilentSpeaker, heard, hung, open_porch, play_for }
+import ../helpers {
+  SilentSpeaker, heard, hung, open_porch, open_tune_panel, open_with_tune, play_for,
+  reload_to_tune_panel, show_tune_panel, store_chime,
+}
 import ../rules/chime { Chime }
 
 with test_tabs, Speaker = SilentSpeaker {}
-
-fn open_with_tune(text: Str) -> BrowserTab {
-  tab = open_porch()
-  tab.click("Favor a tune")
-  tab.type("Your tune", text)
-  tab
-}
 
 // Only the steps to and from G are side by side at first. Moving D from between C and E, and
 // swapping A and G, joins all but the last step, since E can't have three neighbors.
@@ -37,7 +32,7 @@ test "a suggestion keeps its promise when two tubes share a letter, and keeps a 
   tab.click("Cut and drill")
   tab.click("Work on C5")
   tab.type("Hanging point", "500")
-  tab.click("Favor a tune")
+  show_tune_panel(tab)
   tab.type("Your tune", "G C A C G")
   expect hung(tab) == "D5 E5 G5 A5 C6 C5"
   expect tab.texts(css(".score")) == ["0 of 4 steps side by side"]
@@ -106,11 +101,7 @@ test "a long paste stays in the field, and the words past the limit are left out
   text = "C5 ".repeat(132) + "G5 Eb5 A5"
   tab = open_with_tune("")
   tab.paste("Your tune", text)
-  if each(false, true) {
-    tab.reload()
-    tab.click("Favor a tune")
-  }
-
+  if each(false, true) { reload_to_tune_panel(tab) }
   expect tab.value("Your tune").size == 405 and tab.value("Your tune") == text
   expect shown(tab) == "C5 ".repeat(132) + "G5" and tab.is_visible(too_long)
 
@@ -221,14 +212,12 @@ test "whichever of the panel's buttons is pressed, a typed tune is still saved" 
 
 test "the tune is still there after a reload" {
   tab = open_with_tune("C E")
-  tab.reload()
-  tab.click("Favor a tune")
+  reload_to_tune_panel(tab)
   expect tab.value("Your tune") == "C E"
 }
 
 test "a tab that slept through another's typing doesn't erase that tune" {
-  tab = open_porch()
-  tab.click("Favor a tune")
+  tab = open_tune_panel()
   tab.store(:local, "tune", `"C E A G"`, is_heard: false)
   if each(true, false) { tab.click("Westminster") } else { tab.press_in("Your tune", "d") }
   expect (tab.stored(:local, "tune") else "").contains("C E A G")
@@ -300,8 +289,7 @@ test "a shift outlasts an edit, a song that's refused, a new key, Undo and a rel
   for button in ["Westminster", "Keep mine", "Hang tubes"] { tab.click(button) }
   tab.type("Key", "G")
   tab.click("Undo")
-  tab.reload()
-  tab.click("Favor a tune")
+  reload_to_tune_panel(tab)
   expect shift_shown(tab) == "Up 1 semitone" and shown(tab) == "C5 F5"
 }
 
@@ -316,15 +304,15 @@ test "a tune from before there were shifts has none" {
   tab = open_with_tune("C E")
   tab.click("Higher")
   tab.store(:local, "tune", `"D G"`)
-  tab.reload()
-  tab.click("Favor a tune")
+  reload_to_tune_panel(tab)
   expect shift_shown(tab) == "No shift" and shown(tab) == "D5 G5"
 }
 
 test "two tabs move one tune, and one that slept builds on what it missed" {
   tab = open_with_tune("C E")
   other = open_tab("/")
-  for button in ["Favor a tune", "Higher"] { other.click(button) }
+  show_tune_panel(other)
+  other.click("Higher")
   tab.click("Higher")
   expect shown(tab) == "D5 F♯5" and shown(other) == "D5 F♯5"
 
@@ -349,11 +337,7 @@ test "a songbook's tune is moved up an octave, and stays there until a song is t
   expect offered(tab) == "Up 12 semitones fits best. Every note would have a tube."
   tab.click("Move the tune")
   expect hung(tab) == "C5 D5 E5 G5 A5 C6" and tab.is_disabled("Undo")
-  if each(false, true) {
-    tab.reload()
-    tab.click("Favor a tune")
-  }
-
+  if each(false, true) { reload_to_tune_panel(tab) }
   expect shift_shown(tab) == "Up 12 semitones" and tab.value("Your tune") == "C4 E4 G4 C5 G4 E4 C4"
   expect shown(tab) == "C5 E5 G5 C6 G5 E5 C5" and score(tab) == "2 of 6"
   expect tab.is_visible("This order would make it 6 of 6")
@@ -395,20 +379,19 @@ test "one note gets an offer, and so do two octaves, but three can't be brought 
   expect offered(tab) is none and tab.is_visible("No shift brings this tune within reach.")
 }
 
-test "the offer follows the chime's key, and can be to go back" {
-  tab = open_with_tune("C5 D5 E5")
-  for button in ["Higher", "Hang tubes"] { tab.click(button) }
+test "an offer can be to go back, and follows the chime's key" {
+  go_back = "The tune fits best as written. Every note would have a tube."
+  tab = open_with_tune(each("C5 D5 E5", "C D E"))
+  tab.click("Higher")
+  expect offered(tab) == go_back
+
+  tab.click("Hang tubes")
   tab.type("Key", "G")
-  tab.click("Favor a tune")
+  show_tune_panel(tab)
   expect offered(tab) == "Down 5 semitones fits best. Every note would have a tube."
   tab.click("Undo")
-  expect offered(tab) == "The tune fits best as written. Every note would have a tube."
-}
+  expect offered(tab) == go_back
 
-test "an offer to go back says that the tune fits best as written" {
-  tab = open_with_tune("C D E")
-  tab.click("Higher")
-  expect offered(tab) == "The tune fits best as written. Every note would have a tube."
   tab.click("Move the tune")
   expect shift_shown(tab) == "No shift" and shown(tab) == "C5 D5 E5" and offered(tab) is none
 }
@@ -456,7 +439,7 @@ fn open_with_tubes(tubes: Str, text: Str) -> BrowserTab {
   var saved = Chime(:hirajoshi, :aluminum)
   saved.rehang(Sheet.read(tubes).tune(0, []).notes.filter_map(pitch => Note.of(pitch)))
   tab = open_with_tune(text)
-  tab.store(:local, "chime", json.encode(saved))
+  store_chime(tab, saved)
   expect hung(tab) == tubes
   tab
 }
@@ -485,14 +468,15 @@ test "the box outlasts edits, a song, a new scale, Undo and a reload" {
   for scale in ["Major", "Blues"] { tab.type("Scale", scale) }
   tab.click("Undo")
   if each(false, true) { tab.reload() }
-  tab.click("Favor a tune")
+  show_tune_panel(tab)
   expect tab.is_checked(apart) and sour_now(tab) == "2 sour pairs hang now: E5 and F5; B5 and C6."
 }
 
 test "two tabs share the box" {
   tab = open_with_tune("C E")
   other = open_tab("/")
-  for control in ["Favor a tune", apart] { other.click(control) }
+  show_tune_panel(other)
+  other.click(apart)
   expect tab.is_checked(apart)
   tab.click(apart)
   expect not other.is_checked(apart)
@@ -501,7 +485,8 @@ test "two tabs share the box" {
 test "the box works when it can't be saved" {
   tab = open_with_tune("C E")
   tab.set_storage_full(true)
-  for control in [apart, "Hang tubes", "Favor a tune"] { tab.click(control) }
+  for control in [apart, "Hang tubes"] { tab.click(control) }
+  show_tune_panel(tab)
   expect tab.is_checked(apart) and sour_now(tab) == "No sour pair hangs now."
 }
 
@@ -525,8 +510,7 @@ test "an order that parts sour pairs is suggested though it gains no step, and c
   expect sour_now(tab) == "No sour pair hangs now." and suggested(tab) == ""
   tab.click("Undo")
   expect hung(tab) == hirajoshi and tab.is_checked(apart)
-  tab.reload()
-  tab.click("Favor a tune")
+  reload_to_tune_panel(tab)
   expect hung(tab) == hirajoshi and tab.is_checked(apart)
 }
 

@@ -1,8 +1,7 @@
-import json
 import random
 import test_tabs { BoundingBox, BrowserTab, css, open_blank_tab, open_tab, wait }
 import ../audio/speaker { Speaker }
-import ../helpers { SilentSpeaker, heard, hung, open_porch, play_for }
+import ../helpers { SilentSpeaker, heard, hung, open_porch, play_for, show_tune_panel, store_chime }
 import ../rules/chime { Chime }
 
 with test_tabs, Speaker = SilentSpeaker {}
@@ -77,8 +76,7 @@ test "the chime outlasts a reload, and Undo can't erase another tab's change" {
 test "a tab that slept through another's change builds on it" {
   tab = open_porch()
   tab.click("Brass")
-  elsewhere = json.encode(Chime(:blues, :steel))
-  tab.store(:local, "chime", elsewhere, is_heard: false)
+  store_chime(tab, Chime(:blues, :steel), is_heard: false)
   tab.click(each("Copper", "Undo"))
   tab.reload()
   expect hung(tab) == "C5 E♭5 F5 F♯5 G5 B♭5 C6"
@@ -97,7 +95,8 @@ test "changes that can't be saved still build on each other, and can be undone" 
   tab = open_porch()
   tab.click("Hang D5")
   tab.set_storage_full(true)
-  for button in ["Hang G4", "Hang A4", "Hang E5", "Undo", "Favor a tune"] { tab.click(button) }
+  for button in ["Hang G4", "Hang A4", "Hang E5", "Undo"] { tab.click(button) }
+  show_tune_panel(tab)
   expect hung(tab) == "C5 E5 G5 A5 C6 G4 A4"
 
   tab.type("Your tune", "C E")
@@ -114,7 +113,7 @@ test "a new key moves the tubes as they hang, has its own record, and is one ste
   var designed = Chime(:major_pentatonic, :copper)
   designed.rehang([72, 76, 74, 79, 81, 84])
   designed.move_cord(76, 500)
-  tab.store(:local, "chime", json.encode(designed))
+  store_chime(tab, designed)
   play_for(tab, 5s)
   (counted, arrows) = (tab.texts(css(".strike-count")), tab.count(css(".arrow")))
   expect arrows > 0 and tab.count(css("#unreachable-keys")) == 0
@@ -177,33 +176,6 @@ fn is_inside(inner: BoundingBox, outer: BoundingBox) -> Bool {
     and bottom(inner) <= bottom(outer)
 }
 
-test "the names of 23 tubes on the rack are apart, and those in Hanging order are in their boxes" {
-  set_time_limit(120s)
-  var crowded = Chime(:major, :aluminum)
-  crowded.rehang([68, 70, 73, 75, 78, 80, 85, 87])
-  tab = open_porch()
-  tab.store(:local, "chime", json.encode(crowded))
-  tab.resize(each(320, 390, 1100), 740)
-
-  names = tab.bounding_boxes(css(".rack .name"))
-  expect names.size == 23
-  for at, name in names { expect not names[..at].any(other => name.overlaps(other)) }
-
-  boxes = tab.bounding_boxes(css(".order li"))
-  for at, chip in tab.bounding_boxes(css(".order .note-chip")) { expect is_inside(chip, boxes[at]) }
-  expect not tab.overflows_horizontally(css("html, .panel"))
-}
-
-// Some tubes are from outside the scale, which is what crowds the rack.
-fn drawn_chime(edit rng: random.Rng, scale: Scale) -> Chime {
-  key = notes.keys[rng.below(12)]
-  var drawn = Chime(scale, Metal.all[rng.below(4)], key: key)
-  var choices = notes.all().filter(note => rng.below(4) == 0 or not scale.has(key, note))
-  rng.shuffle(edit choices)
-  drawn.rehang(choices[..3 + rng.below(6)])
-  drawn
-}
-
 fn expect_clear_names(tab: BrowserTab) {
   rack = tab.bounding_box(css(".rack"))
   names = tab.bounding_boxes(css(".rack .name"))
@@ -227,6 +199,27 @@ fn expect_clear_names(tab: BrowserTab) {
   expect not tab.overflows_horizontally(css("html, .panel, .name, .order .note-chip"))
 }
 
+test "the names of 23 tubes on the rack are apart, and those in Hanging order are in their boxes" {
+  set_time_limit(120s)
+  var crowded = Chime(:major, :aluminum)
+  crowded.rehang([68, 70, 73, 75, 78, 80, 85, 87])
+  tab = open_porch()
+  store_chime(tab, crowded)
+  tab.resize(each(320, 390, 1100), 740)
+  expect tab.count(css(".rack .name")) == 23
+  expect_clear_names(tab)
+}
+
+// Some tubes are from outside the scale, which is what crowds the rack.
+fn drawn_chime(edit rng: random.Rng, scale: Scale) -> Chime {
+  key = notes.keys[rng.below(12)]
+  var drawn = Chime(scale, Metal.all[rng.below(4)], key: key)
+  var choices = notes.all().filter(note => rng.below(4) == 0 or not scale.has(key, note))
+  rng.shuffle(edit choices)
+  drawn.rehang(choices[..3 + rng.below(6)])
+  drawn
+}
+
 // The panel is at its narrowest at 320, and where the layout changes, at 736 and 1,056.
 test "any chime's names are clear, full size and with their own tubes, in any window" {
   set_time_limit(180s)
@@ -237,7 +230,7 @@ test "any chime's names are clear, full size and with their own tubes, in any wi
       Chime(scale, :aluminum, key: notes.keys[rng.below(12)]),
       drawn_chime(edit rng, scale),
     ] {
-      tab.store(:local, "chime", json.encode(chime))
+      store_chime(tab, chime)
       for width in [320, 736, 1056, 321 + rng.below(100), 421 + rng.below(1500)] {
         tab.resize(width, 500)
         expect_clear_names(tab)
