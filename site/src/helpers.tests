@@ -15,6 +15,12 @@ pub fn open_porch() -> BrowserTab {
   tab
 }
 
+pub fn open_bench() -> BrowserTab {
+  tab = open_porch()
+  tab.click("Cut and drill")
+  tab
+}
+
 pub fn show_tune_panel(tab: BrowserTab) { tab.click("Favor a tune") }
 
 pub fn open_tune_panel() -> BrowserTab {

@@ -1,14 +1,8 @@
-import test_tabs { BrowserTab, css }
+import test_tabs { css }
 import ../audio/speaker { Speaker }
-import ../helpers { SilentSpeaker, heard, hung, open_porch }
+import ../helpers { SilentSpeaker, heard, hung, open_bench, open_porch }
 
 with test_tabs, Speaker = SilentSpeaker {}
-
-fn open_bench() -> BrowserTab {
-  tab = open_porch()
-  tab.click("Cut and drill")
-  tab
-}
 
 // An A5 is the 583.3 mm of an A4, divided by the root of 2.
 test "the bench gives a tube's measurements, and the mallet's taps aren't recorded" {

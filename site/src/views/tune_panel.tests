@@ -1,7 +1,7 @@
-import test_tabs { BrowserTab, css, open_tab, wait }
+import test_tabs { BrowserTab, css, open_blank_tab, open_tab, wait }
 import ../audio/speaker { Speaker }
 import ../helpers {
-  SilentSpeaker, heard, hung, open_porch, open_tune_panel, open_with_tune, play_for,
+  SilentSpeaker, heard, heard_pairs, hung, open_porch, open_tune_panel, open_with_tune, play_for,
   reload_to_tune_panel, show_tune_panel, store_chime,
 }
 import ../rules/chime { Chime }
@@ -583,4 +583,62 @@ test "a tune with no steps gets no suggestion with the box ticked" {
   tab = open_with_tubes(hirajoshi, each("", "C C"))
   tab.click(apart)
   expect tab.count(css(".suggestion, .job .success")) == 0
+}
+
+test "the example in README.md runs as shown" {
+  tab = open_with_tune("C E A G")
+  expect hung(tab) == "C5 D5 E5 G5 A5 C6" and shown(tab) == "C5 E5 A5 G5"
+  expect tab.texts(css(".score")) == ["1 of 3 steps side by side"]
+  expect suggested(tab) == "C5 D5 C6 G5 A5 E5"
+    and promises(tab) == ["This order would make it 3 of 3"]
+  tab.click("Hang them this way")
+  expect hung(tab) == "C5 D5 C6 G5 A5 E5" and score(tab) == "3 of 3"
+  expect tab.is_visible("No other order of these tubes does better.")
+}
+
+test "a semicolon, a slash and an en dash separate notes, but a colon doesn't" {
+  tab = open_with_tune("C;E/G–A")
+  expect shown(tab) == "C5 E5 G5 A5" and tab.count(css(".job .warning")) == 0
+  tab.type("Your tune", "C:E G")
+  expect shown(tab) == "G5" and tab.texts(css(".job .warning")) == ["Skipped “C:E”. {how_to_write}"]
+}
+
+test "the score counts a step each time the tune has it, and the wind's share counts it once" {
+  tab = open_with_tune("C D C")
+  play_for(tab, 15s)
+  share = tab.texts(css(".share"))
+  in_tune = heard_pairs()[("C5", "D5")] + heard_pairs()[("D5", "C5")]
+  expect score(tab) == "2 of 2" and tab.has_text(css(".share"), "({in_tune} of {heard().size - 1})")
+  tab.type("Your tune", "C D C D C")
+  expect score(tab) == "4 of 4" and tab.texts(css(".share")) == share
+}
+
+test "one suggestion can have a sour pair that's still together, and one that's newly so" {
+  tab = open_with_tubes("F♯5 G5 E5 E♭5 F5", "E G F#")
+  tab.click(apart)
+  expect sour_now(tab) == "3 sour pairs hang now: F♯5 and G5; E♭5 and E5; F5 and F♯5."
+  expect suggested(tab) == "F♯5 G5 E5 F5 E♭5"
+  expect promises(tab) == [
+    "This order would keep it at 2 of 2",
+    "Still together: F♯5 and G5.",
+    "Newly together: E5 and F5.",
+  ]
+}
+
+test "the mallet goes on with the tune that it began, though the tune is moved" {
+  tab = open_with_tune("E D C")
+  for button in ["Play your tune", "Higher"] { tab.click(button) }
+  expect shown(tab) == "F5 E♭5 C♯5"
+  expect tab.texts("Play your tune") == ["Play"] and tab.is_visible("Stop playing")
+  wait(2s)
+  expect heard() == ["E5", "D5", "C5"]
+}
+
+test "a saved tune and a saved box that can't be read open empty and unticked" {
+  tab = open_blank_tab()
+  tab.store(:local, "tune", `{"text":"C E","shift":37}`)
+  tab.store(:local, "semitones-apart", "maybe")
+  tab.visit("/")
+  show_tune_panel(tab)
+  expect tab.value("Your tune") == "" and not tab.is_checked(apart)
 }
