@@ -1,24 +1,20 @@
 // Where a tune is typed, and a hanging order is suggested for it.
 import icons { Icon }
-import storage
 import widgets/dialog
 import ../rules/arranging { Step }
 import ../rules/chime { max_tubes }
-import ../rules/draft { Draft }
 import ../rules/fitting
 import ../rules/notes { Note, Pitch }
 import ../rules/tune { Sheet, Shift, Song, Tune, max_characters, max_shift }
 import ../state/design
+import ../state/favoring
 import ../state/recording
 import ./note_colors { Chip }
 import ./play_button { PlayButton }
 
-live typed = storage.slot("tune", Draft(""), from_text: draft.from_saved, to_text: draft.to_saved)
-live keeps_apart = storage.slot("semitones-apart", false)
-
 pub view TunePanel() {
-  live sheet = Sheet.read(@typed.value.text)
-  live parsed = @sheet.tune(@typed.value.shift, design.order)
+  live sheet = Sheet.read(favoring.text)
+  live parsed = @sheet.tune(favoring.shift, design.order)
   live steps = arranging.steps(@parsed.notes)
 
   <TuneField/>
@@ -32,7 +28,7 @@ pub view TunePanel() {
       "Only the words that end within the first {max_characters} characters are read. The rest is left out."
     </p>
   }
-  if not @typed.value.text.is_blank() { <ShiftButtons/> }
+  if not favoring.text.is_blank() { <ShiftButtons/> }
   if not @parsed.notes.is_empty() {
     <LinkedNotes melody={@parsed.notes}/>
     <OutOfReach pitches={@parsed.out_of_reach()}/>
@@ -54,11 +50,10 @@ pub view TunePanel() {
 action try_song(song: Song) {
   skip if running
 
-  // A tab that was asleep hasn't heard what the others saved.
-  @typed.read_again()
-  text = @typed.value.text
+  favoring.read_again()
+  text = favoring.text
   is_their_own = not text.is_blank() and Song.all.all(it => it.text != text)
-  if not is_their_own or await may_replace_with(song) { @typed.set(Draft(song.text)) }
+  if not is_their_own or await may_replace_with(song) { favoring.replace_tune(song.text) }
 }
 
 fn may_replace_with(song: Song) -> Bool {
@@ -75,9 +70,9 @@ view TuneField() {
       spellcheck="false"
       autocapitalize="off"
       placeholder="C E A G E C"
-      value={@typed.value.text}
-      on.focus={@typed.read_again()}
-      on.input={@typed.change(it => it.retype(value))}
+      value={favoring.text}
+      on.focus={favoring.read_again()}
+      on.input={favoring.retype(value)}
     ></textarea>
     <small>"Type letters, such as E, F# or Bb, or add an octave: C6."</small>
   </label>
@@ -96,25 +91,15 @@ fn describe(shift: Shift) -> Text {
 }
 
 view ShiftButtons() {
-  live shift = @typed.value.shift
-
   <div class="shifter" role="group" aria-label="The tune's shift">
-    <button
-      class="small"
-      disabled={@shift == -max_shift}
-      on.click={@typed.change(it => it.set_shift(it.shift - 1))}
-    >
+    <button class="small" disabled={favoring.shift == -max_shift} on.click={favoring.shift_by(-1)}>
       <Icon name={icons.arrow_down}/>"Lower"
     </button>
-    <p class="shift" role="status">{describe(@shift)}</p>
-    <button class="link" disabled={@shift == 0} on.click={@typed.change(it => it.set_shift(0))}>
+    <p class="shift" role="status">{describe(favoring.shift)}</p>
+    <button class="link" disabled={favoring.shift == 0} on.click={favoring.set_shift(0)}>
       "As written"
     </button>
-    <button
-      class="small"
-      disabled={@shift == max_shift}
-      on.click={@typed.change(it => it.set_shift(it.shift + 1))}
-    >
+    <button class="small" disabled={favoring.shift == max_shift} on.click={favoring.shift_by(1)}>
       <Icon name={icons.arrow_up}/>"Higher"
     </button>
   </div>
@@ -164,7 +149,7 @@ view MissingTubes(parsed: Tune) {
 }
 
 view Fitting(sheet: Sheet) {
-  live fit = fitting.fit(sheet, @typed.value.shift, design.order)
+  live fit = fitting.fit(sheet, favoring.shift, design.order)
 
   match @fit {
     :settled => {}
@@ -192,9 +177,7 @@ view Offer(shift: Shift, moved: Tune) {
         "It would leave {listed(missing)} without a tube."
       }
     </p>
-    <button class="primary" on.click={@typed.change(it => it.set_shift(shift))}>
-      "Move the tune"
-    </button>
+    <button class="primary" on.click={favoring.set_shift(shift)}>"Move the tune"</button>
   </div>
 }
 
@@ -206,10 +189,14 @@ view Semitones() {
   live sour = arranging.sour_pairs(design.order)
 
   <label>
-    <input type="checkbox" checked={@keeps_apart.value} on.change={@keeps_apart.set(checked)}/>
+    <input
+      type="checkbox"
+      checked={favoring.keeps_apart}
+      on.change={favoring.set_keeps_apart(checked)}
+    />
     "Keep semitones apart"
   </label>
-  if not @keeps_apart.value { return }
+  if not favoring.keeps_apart { return }
   <p class="sour" class.warning={not @sour.is_empty()} role="status">
     match @sour.size {
       0 => "No sour pair hangs now."
@@ -221,7 +208,7 @@ view Semitones() {
 
 view Advice(melody: [Pitch], step_count: Int) {
   live score = arranging.side_by_side(design.order, melody)
-  live suggested = arranging.suggest(design.order, melody, keeps_apart: @keeps_apart.value)
+  live suggested = arranging.suggest(design.order, melody, keeps_apart: favoring.keeps_apart)
 
   <div class="row">
     <p class="score" role="status">
@@ -245,7 +232,7 @@ view Advice(melody: [Pitch], step_count: Int) {
       <div class="chips">
         for note in order { <Chip note={note}/> }
       </div>
-      if @keeps_apart.value { <SourPairsLeft order={order}/> }
+      if favoring.keeps_apart { <SourPairsLeft order={order}/> }
       <button class="primary" on.click={design.change(it => it.rehang(order))}>
         "Hang them this way"
       </button>
@@ -253,7 +240,7 @@ view Advice(melody: [Pitch], step_count: Int) {
   } else {
     // With the box ticked, an order that was passed over may have more steps, or fewer sour pairs.
     <p class="success">
-      if not @keeps_apart.value {
+      if not favoring.keeps_apart {
         "No other order of these tubes does better."
       } else if not arranging.sour_pairs(design.order).is_empty() {
         "No other order of these tubes has fewer sour pairs and at least this score."

@@ -5,6 +5,7 @@ import ../helpers {
   reload_to_tune_panel, show_tune_panel, store_chime,
 }
 import ../rules/chime { Chime }
+import ../rules/draft
 
 with test_tabs, Speaker = SilentSpeaker {}
 
