@@ -55,26 +55,49 @@ pub fn side_by_side(order: [Note], tune: [Pitch]) -> Int {
   count
 }
 
-// A sour pair is two neighbors that are a semitone apart. This has the lower note of each, going
-// round from the first tube.
-pub fn sour_pairs(order: [Note]) -> List<Note> {
-  claim every note: Note { result.has(note) == are_neighbors(order, note, note + 1) }
+// Two tubes that hang side by side, and are a semitone apart.
+pub data SourPair { lower: Note, upper: Note }
+
+// They're listed going round from the first tube.
+pub fn sour_pairs(order: [Note]) -> List<SourPair> {
+  claim every pair in result { pair.upper == pair.lower + 1 }
+  claim every note: Note {
+    result.any(pair => pair.lower == note) == are_neighbors(order, note, note + 1)
+  }
+
   claim result.size == sourness(order)
 
-  var found = List<Note>()
+  var found = List<SourPair>()
   for place, note in order {
-    invariant every lower in found { are_neighbors(order, lower, lower + 1) }
+    invariant every pair in found {
+      pair.upper == pair.lower + 1 and are_neighbors(order, pair.lower, pair.upper)
+    }
+
     invariant every link in links(order)[..place] {
-      if link.is_semitone() { found.has(min(link.from, link.to)) }
+      if link.is_semitone() { found.any(pair => pair.lower == min(link.from, link.to)) }
     }
 
     invariant found.size == links(order)[..place].count(link => link.is_semitone())
 
     next = if place + 1 < order.size { order[place + 1] } else { order[0] }
-    if (note - next).abs() == 1 { found.push(min(note, next)) }
+    if (note - next).abs() == 1 {
+      found.push(SourPair { lower: min(note, next), upper: max(note, next) })
+    }
   }
 
   found
+}
+
+// A new order may part one sour pair and bring another together. Its own pairs are either `kept`
+// from the current order, or newly `made`.
+pub data SourPairsLeft { kept: List<SourPair>, made: List<SourPair> }
+
+pub fn sour_pairs_left(current: [Note], rehung: [Note]) -> SourPairsLeft {
+  (now, later) = (sour_pairs(current), sour_pairs(rehung))
+  SourPairsLeft {
+    kept: later.filter(pair => now.has(pair)),
+    made: later.filter(pair => not now.has(pair)),
+  }
 }
 
 spec fn Step.is_semitone(self) -> Bool { @to == @from + 1 or @from == @to + 1 }

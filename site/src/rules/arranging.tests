@@ -40,11 +40,20 @@ test "a step that's out of reach counts, and no order joins it or the notes on e
   expect suggest([72, 74, 76, 79], [72, 60, 76, 168, -25]) is none
 }
 
+fn as_tuples(pairs: [SourPair]) -> List<(Note, Note)> {
+  pairs.map(pair => (pair.lower, pair.upper))
+}
+
 test "a sour pair is side by side and just one semitone apart, either way round" {
-  expect sour_pairs([72, 74, 75, 80, 79, 84]) == [74, 79]
-  expect sour_pairs([77, 78, 79, 84]) == [77, 78]
-  expect sour_pairs([76, 79, 72, 83, 77]) == [76]
+  expect as_tuples(sour_pairs([72, 74, 75, 80, 79, 84])) == [(74, 75), (79, 80)]
+  expect as_tuples(sour_pairs([77, 78, 79, 84])) == [(77, 78), (78, 79)]
+  expect as_tuples(sour_pairs([76, 79, 72, 83, 77])) == [(76, 77)]
   expect sour_pairs([72, 85, 73, 79]).is_empty()
+}
+
+test "a sour pair is kept though it's turned round, and one that's parted isn't listed" {
+  left = sour_pairs_left([78, 79, 76, 75, 77], [79, 78, 76, 77, 75])
+  expect as_tuples(left.kept) == [(78, 79)] and as_tuples(left.made) == [(76, 77)]
 }
 
 test "semitones aren't parted for a tune with no steps, but are for steps that no order joins" {

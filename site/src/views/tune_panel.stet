@@ -1,10 +1,11 @@
 // Where a tune is typed, and a hanging order is suggested for it.
 import icons { Icon }
 import widgets/dialog
-import ../rules/arranging { Step }
+import ../rules/arranging { SourPair, Step }
 import ../rules/chime { max_tubes }
 import ../rules/fitting
 import ../rules/notes { Note, Pitch }
+import ../rules/share { Share }
 import ../rules/tune { Sheet, Shift, Song, Tune, max_characters, max_shift }
 import ../state/design
 import ../state/favoring
@@ -181,8 +182,8 @@ view Offer(shift: Shift, moved: Tune) {
   </div>
 }
 
-fn listed_pairs(lower_notes: [Note]) -> Text {
-  lower_notes.map(lower => "{notes.name(lower)} and {notes.name(lower + 1)}").join("; ")
+fn listed_pairs(pairs: [SourPair]) -> Text {
+  pairs.map(pair => "{notes.name(pair.lower)} and {notes.name(pair.upper)}").join("; ")
 }
 
 view Semitones() {
@@ -251,32 +252,23 @@ view Advice(melody: [Pitch], step_count: Int) {
   }
 }
 
-// A suggested order may part one sour pair and bring another together.
 view SourPairsLeft(order: [Note]) {
-  sour = arranging.sour_pairs(order)
-  kept = sour.filter(lower => arranging.are_neighbors(design.order, lower, lower + 1))
-  made = sour.filter(lower => not kept.has(lower))
+  left = arranging.sour_pairs_left(design.order, order)
 
-  if sour.is_empty() { <p>"It would have no sour pair."</p> }
-  if not kept.is_empty() {
-    <p class="warning">"Still together: {listed_pairs(kept)}."</p>
+  if left.kept.is_empty() and left.made.is_empty() { <p>"It would have no sour pair."</p> }
+  if not left.kept.is_empty() {
+    <p class="warning">"Still together: {listed_pairs(left.kept)}."</p>
   }
-  if not made.is_empty() {
-    <p class="warning">"Newly together: {listed_pairs(made)}."</p>
+  if not left.made.is_empty() {
+    <p class="warning">"Newly together: {listed_pairs(left.made)}."</p>
   }
 }
 
 // Shows whether the wind really does favor the tune, so that two orders can be compared.
 view WindShare(steps: [Step]) {
-  total = recording.arrows.sum(arrow => arrow.count)
-
-  if total == 0 { return }
-
-  in_tune = recording.arrows
-    .filter(arrow => steps.has(Step { from: arrow.from, to: arrow.to }))
-    .sum(arrow => arrow.count)
+  share = Share.of(recording.arrows, steps) else return
 
   <p class="muted share">
-    "As they hang now, {(100.0 * F64(in_tune) / F64(total)).to_fixed(0)}% of the wind's steps have been steps of this tune ({in_tune.with_commas()} of {total.with_commas()})."
+    "As they hang now, {share.percent().to_fixed(0)}% of the wind's steps have been steps of this tune ({share.in_tune.with_commas()} of {share.total.with_commas()})."
   </p>
 }
