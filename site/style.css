@@ -6,6 +6,7 @@
   --font-heading: "Iowan Old Style", "Palatino Linotype", Palatino, Georgia, serif;
   --font-size: 14px;
   --radius: 10px;
+  --cream: #ffe6bd;
 }
 
 /* The look's grays are tinted to match the evening sky. */
@@ -53,7 +54,7 @@ body { background: #16131f }
   box-shadow: 0 6px 20px #0008;
 }
 
-.beam h1 { margin: 0; font-size: 1.6rem; font-weight: 500; color: #ffe6bd; white-space: nowrap }
+.beam h1 { margin: 0; font-size: 1.6rem; font-weight: 500; color: var(--cream); white-space: nowrap }
 .beam p { margin: 0; color: #d9bd9e }
 .beam button { flex: none; margin-inline-start: auto }
 
@@ -73,7 +74,10 @@ body { background: #16131f }
   border-radius: 16px;
 }
 
-.panel h2 { flex: auto; margin: 0; font: 500 1.35rem var(--font-heading); color: #ffe6bd }
+/* The large lettering is for headings, and for the figures that a job is about. */
+.panel h2, .job strong { font: 500 1.35rem var(--font-heading); color: var(--cream) }
+
+.panel h2 { flex: auto; margin: 0 }
 .panel h3 { margin: 0 0 0.35rem; font-size: 0.875rem; font-weight: 600 }
 
 .panel h3 small {
@@ -84,7 +88,7 @@ body { background: #16131f }
 }
 
 .panel p { margin: 0 }
-.panel hgroup p, .panel .muted { font-size: 0.8125rem }
+.panel .muted { font-size: 0.8125rem }
 
 .panel > * { flex: none }
 .job { display: flex; flex-direction: column; gap: 0.9rem; margin: 0; padding: 0.3rem 0 0 }

@@ -10,7 +10,6 @@ textarea { min-height: 3.4rem; max-height: 15rem; word-spacing: 0.15em }
 }
 
 .skipped { overflow-wrap: anywhere }
-strong { font: 500 1.35rem var(--font-heading); color: #ffe6bd }
 
 /* The shift and the way back stand between the buttons, which keep still as the words change. */
 .shifter { display: grid; grid: auto auto / auto 1fr auto; grid-auto-flow: column; place-items: center }
@@ -21,7 +20,7 @@ strong { font: 500 1.35rem var(--font-heading); color: #ffe6bd }
 .linked { gap: 0.35rem 0 }
 .linked > span { display: flex; align-items: center }
 .linked > span::before { content: ""; width: 0.7rem; height: 4px }
-.linked > .joined::before { background: #ffe6bd }
+.linked > .joined::before { background: var(--cream) }
 .linked > .repeated::before { background: radial-gradient(circle, #b4aecd 1.5px, #0000 2px) }
 
 .missing :global(.note-chip) {

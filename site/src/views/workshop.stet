@@ -73,7 +73,7 @@ view Rack() {
   <div>
     <h3>
       "Tubes "
-      <small class="rack-hint">
+      <small>
         if design.current.is_full() {
           "All {max_tubes} hooks are taken."
         } else if design.current.is_bare() {
