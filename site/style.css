@@ -93,6 +93,16 @@ body { background: #16131f }
 .panel > * { flex: none }
 .job { display: flex; flex-direction: column; gap: 0.9rem; margin: 0; padding: 0.3rem 0 0 }
 
+/* What the tune panel proposes, with the button that takes it. */
+.offer, .suggestion {
+  display: grid;
+  gap: 0.55rem;
+  padding: 0.6rem 0.75rem 0.75rem;
+  border: 1px solid #f0b06066;
+  border-radius: 12px;
+  background: #f0b06014;
+}
+
 .chips { display: flex; flex-wrap: wrap; align-items: center; gap: 3px; min-height: 1.5rem }
 
 .note-chip {

@@ -24,6 +24,9 @@ pub fn name(pitch: Pitch) -> Text { "{letters[pitch.floor_mod(12)]}{pitch.floor_
 
 pub fn names(pitches: [Pitch]) -> Text { pitches.map(name).join(" ") }
 
+// The names as a sentence lists them.
+pub fn listed(pitches: [Pitch]) -> Text { pitches.map(name).join(", ") }
+
 // A key is the note that a scale starts on, in any octave. It's counted in semitones up from C.
 pub type Key = Int where 0 <= it <= 11
 

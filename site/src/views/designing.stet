@@ -4,7 +4,7 @@ import widgets/tabs
 import ../state/design
 import ./bench { Bench }
 import ./tables { CutList }
-import ./tune_panel { TunePanel }
+import ./tune/panel { TunePanel }
 import ./workshop { Workshop }
 
 table Job | label: Str {

@@ -1,11 +1,13 @@
 import test_tabs { BrowserTab, css, open_blank_tab, open_tab, wait }
-import ../audio/speaker { Speaker }
-import ../helpers {
+import ../../audio/speaker { Speaker }
+import ../../helpers {
   SilentSpeaker, heard, heard_pairs, hung, open_porch, open_tune_panel, open_with_tune, play_for,
   reload_to_tune_panel, show_tune_panel, store_chime,
 }
-import ../rules/chime { Chime }
-import ../rules/draft
+import ../../rules/chime { Chime }
+import ../../rules/draft
+import ../../rules/notes { Note }
+import ../../rules/tune { Sheet, Song }
 
 with test_tabs, Speaker = SilentSpeaker {}
 
