@@ -4,6 +4,9 @@ import ./audio/speaker { Speaker, Tone }
 import ./rules/chime { Chime }
 import ./rules/notes { Note }
 
+// The label of the box in the tune panel.
+pub const apart = "Keep semitones apart"
+
 // The chime that the page starts with, which is C5 D5 E5 G5 A5 C6.
 pub fn pentatonic() -> Chime { Chime(:major_pentatonic, :aluminum) }
 
@@ -47,6 +50,18 @@ pub fn store_chime(tab: BrowserTab, saved: Chime, is_heard: Bool = true) {
 
 // The notes round the map.
 pub fn hung(tab: BrowserTab) -> Text { tab.texts(css(".map .note text")).join(" ") }
+
+// The tune's notes, as the panel shows them.
+pub fn shown(tab: BrowserTab) -> Text { tab.texts(css(".linked .note-chip")).join(" ") }
+
+pub fn score(tab: BrowserTab) -> Text { tab.texts(css(".score strong")).join(" ") }
+
+pub fn shift_shown(tab: BrowserTab) -> Text { tab.texts(css(".shift")).join(" ") }
+
+pub fn suggested(tab: BrowserTab) -> Text { tab.texts(css(".suggestion .note-chip")).join(" ") }
+
+// The sentences that come with the suggested order.
+pub fn promises(tab: BrowserTab) -> List<Text> { tab.texts(css(".suggestion p")) }
 
 // Plays a brisk breeze aloud, and then lets the chime come to rest.
 pub fn play_for(tab: BrowserTab, time: Duration) {

@@ -6,6 +6,7 @@ import ../rules/tune { Shift }
 
 live saved_draft =
   storage.slot("tune", Draft(""), from_text: draft.from_saved, to_text: draft.to_saved)
+
 live saved_choice = storage.slot("semitones-apart", false)
 
 pub live text = @saved_draft.value.text
@@ -22,6 +23,8 @@ pub fn replace_tune(typed: Str) { @saved_draft.set(Draft(typed)) }
 
 pub fn set_shift(chosen: Shift) { @saved_draft.change(it => it.set_shift(chosen)) }
 
-pub fn shift_by(semitones: Int) { @saved_draft.change(it => it.set_shift(it.shift + semitones)) }
+pub fn shift_by(semitones: Int) {
+  @saved_draft.change(it => it.set_shift(it.shift + semitones))
+}
 
 pub fn set_keeps_apart(is_ticked: Bool) { @saved_choice.set(is_ticked) }
