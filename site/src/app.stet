@@ -5,6 +5,7 @@ import ./audio/synthesizer { Synthesizer }
 import ./rules/logbook { Logbook }
 import ./rules/motion { Motion }
 import ./rules/record { Record }
+import ./state/mallet
 import ./state/porch
 import ./state/sound
 import ./views/designing { Designing }
@@ -22,7 +23,7 @@ claim never uses Record.add except [Logbook.add]
 claim never uses Logbook.clear except [ClearButton]
 
 // Only the wind and the mallet sound a tube.
-claim never uses sound.ring except [porch.advance, sound.strike]
+claim never uses sound.ring except [porch.advance, mallet.hit]
 claim never uses Speaker.play except [sound.ring]
 
 view Page() {

@@ -6,6 +6,7 @@ import ../rules/rig { Rig }
 import ../rules/vector { Vector, heading }
 import ../rules/wind { Breeze, Wind }
 import ./design
+import ./mallet
 import ./recording
 import ./sound
 
@@ -84,7 +85,7 @@ fn advance(hanging: Rig, seconds: F64) {
   if @swinging.rig != hanging { @swinging.refit(hanging) }
 
   // The breeze drops while the mallet plays, so that its melody can be heard.
-  @air.breeze = if sound.play.running and is_heard { :still } else { @breeze }
+  @air.breeze = if mallet.play.running and is_heard { :still } else { @breeze }
   @elapsed += seconds
   strikes = @swinging.run(edit @air, until: @elapsed)
   recording.add(hanging.order(), strikes)

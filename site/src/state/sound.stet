@@ -1,6 +1,6 @@
-// Whether the sound is on, and which tubes are ringing.
+// Whether the sound is on, how the speaker is woken, and which tubes are ringing.
 import ../audio/speaker { Speaker, Tone }
-import ../rules/notes { Note, Pitch }
+import ../rules/notes { Note }
 import ../rules/rig
 import ./design
 
@@ -47,6 +47,26 @@ pub fn wake() {
   if @switch is :untouched | :on { turn_on() }
 }
 
+// How a wait for the speaker ended. It `was_asked_again` if anything else asked it to wake
+// meanwhile.
+pub data Waking { has_timed_out: Bool, was_asked_again: Bool }
+
+// The speaker takes a moment to wake, and a tone before then would be lost. There's nothing to wait
+// for while the sound is off.
+pub fn wake_and_wait(patience: Duration) -> Waking {
+  wake()
+  own_request = @requests
+  deadline = Clock.monotonic() + patience
+  var has_timed_out = false
+  while @switch == :on and not Speaker.is_awake() {
+    has_timed_out = Clock.monotonic() >= deadline
+    if has_timed_out { break }
+    await sleep(10ms)
+  }
+
+  Waking { has_timed_out, was_asked_again: @requests != own_request }
+}
+
 pub fn set_wind(strength: F64) {
   if @switch == :on { Speaker.set_wind(strength) }
 }
@@ -79,57 +99,4 @@ pub fn ring(note: Note, speed: F64, is_by_mallet: Bool = false) {
 
   pan = 0.6 * rig.toward_place(place, chime.tubes.size).x
   if @switch == :on { Speaker.play(Tone { partials, loudness, pan }) }
-}
-
-// The speaker takes a moment to wake, and a blow before then would be lost. During a call it
-// doesn't wake at all, so this gives up after a while, and returns false.
-fn wait_for_speaker() -> Bool {
-  deadline = Clock.monotonic() + 2s
-  while @switch == :on and not Speaker.is_awake() {
-    if Clock.monotonic() >= deadline { return false }
-    await sleep(10ms)
-  }
-
-  true
-}
-
-// A mallet's blow says nothing about what the wind favors, so it isn't recorded.
-fn strike(note: Note) {
-  claim before ring(struck, _, is_by_mallet) { struck == note and is_by_mallet }
-  claim before Speaker.play(_) { Speaker.turn_on returned true }
-
-  wake()
-  ring(note, 250.0, is_by_mallet: true)
-}
-
-pub action tap(note: Note) {
-  restart if running
-
-  if not Speaker.is_awake() {
-    wake()
-    own_request = @requests
-    _ = await wait_for_speaker()
-
-    // If another click has had to ask since, the tap would sound as though that had struck it.
-    if @requests != own_request { return }
-  }
-
-  strike(note)
-}
-
-// What the mallet is playing, or played last.
-pub var melody: List<Pitch> = []
-
-pub action play(tune: List<Pitch>) {
-  restart if running
-
-  @melody = tune
-  var is_worth_waiting = true
-  for pitch in tune {
-    // The click has to wake the speaker, even if the first note is out of reach.
-    wake()
-    if is_worth_waiting { is_worth_waiting = await wait_for_speaker() }
-    if Note.of(pitch) is some(note) { strike(note) }
-    await sleep(450ms)
-  }
 }

@@ -3,7 +3,7 @@ import icons { Icon }
 import ../rules/notes
 import ../rules/tubes { HangingPoint, Tube, sweet_spot }
 import ../state/design
-import ../state/sound
+import ../state/mallet
 import ./note_colors { Chip }
 import ./ring_chart { RingChart }
 
@@ -22,7 +22,7 @@ pub view Bench() {
         aria-pressed={note == @tube.note}
         on.click={
           @picked_place = place
-          sound.tap(note)
+          mallet.tap(note)
         }
       >
         <Chip note={note}/>
@@ -35,7 +35,7 @@ pub view Bench() {
       ", ringing for "
       <strong>"{@fundamental.seconds.to_fixed(1)} s"</strong>
     </p>
-    <button class="small end" on.click={sound.tap(@tube.note)}>
+    <button class="small end" on.click={mallet.tap(@tube.note)}>
       <Icon name={icons.gavel}/>"Tap it"
     </button>
   </div>
@@ -47,7 +47,7 @@ pub view Bench() {
 // A slider that's let go taps its tube, so that the change can be heard.
 fn let_go(tube: Tube) {
   design.end_slide()
-  sound.tap(tube.note)
+  mallet.tap(tube.note)
 }
 
 // It stops at each semitone that no other tube has, so the chime is always in tune.
@@ -98,7 +98,7 @@ view HoleSlider(tube: Tube) {
     disabled={tube.hanging_point == sweet_spot}
     on.click={
       design.change(it => it.move_cord(tube.note, sweet_spot))
-      sound.tap(tube.note)
+      mallet.tap(tube.note)
     }
   >
     "Hang it at the sweet spot"

@@ -3,6 +3,7 @@ import icons { Icon }
 import ../rules/vector { Vector }
 import ../rules/wind { Breeze }
 import ../state/design
+import ../state/mallet
 import ../state/porch
 import ../state/sound
 import ./backdrop { Backdrop }
@@ -74,10 +75,10 @@ view Fireflies() {
 
 view WindControls() {
   <div class="wind">
-    if sound.play.running {
+    if mallet.play.running {
       <p>
         "The breeze waits for the mallet. "
-        <button class="link" on.click={sound.play.stop()}>"Stop playing"</button>
+        <button class="link" on.click={mallet.play.stop()}>"Stop playing"</button>
       </p>
     } else {
       <p>"Sweep across the porch to fan a gust."</p>
