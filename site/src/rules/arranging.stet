@@ -1,7 +1,9 @@
-// Finds the hanging order that puts most of a tune's consecutive notes side by side.
+// Judges a hanging order by how many of a tune's steps it has side by side, which is its score, and
+// by its sour pairs. Then finds the best order for the same tubes.
 import ./chime { is_hangable }
 import ./notes { Note, Pitch }
 
+part specs/arranging
 part proofs/arranging
 
 // The order is a circle, so its last tube is beside its first.
@@ -33,12 +35,6 @@ pub fn steps(tune: [Pitch]) -> List<Step> {
   }
 
   found
-}
-
-spec fn steps_in(tune: [Pitch]) -> [Step] {
-  range_list(1, tune.size)
-    .filter(at => tune[at - 1] != tune[at])
-    .map(at => Step { from: tune[at - 1], to: tune[at] })
 }
 
 // How many of the tune's steps are between tubes that hang side by side.
@@ -100,15 +96,6 @@ pub fn sour_pairs_left(current: [Note], rehung: [Note]) -> SourPairsLeft {
   }
 }
 
-spec fn Step.is_semitone(self) -> Bool { @to == @from + 1 or @from == @to + 1 }
-
-spec fn sourness(order: [Note]) -> Int { links(order).count(link => link.is_semitone()) }
-
-// Fewest sour pairs, if they matter, and then most steps. The higher rank is the better.
-spec fn rank(order: [Note], tune: [Pitch], keeps_apart: Bool) -> (Int, Int) {
-  (if keeps_apart { -sourness(order) } else { 0 }, side_by_side(order, tune))
-}
-
 // A better order for the same tubes, or none if there isn't one. If it `keeps_apart` semitones,
 // fewer sour pairs come before more steps, among the orders that have as many steps as this one.
 pub fn suggest(order: [Note], tune: [Pitch], keeps_apart: Bool = false) -> List<Note>? {
@@ -158,11 +145,6 @@ pub fn suggest(order: [Note], tune: [Pitch], keeps_apart: Bool = false) -> List<
   if gained >= 0 and (parted, gained) > (0, 0) { best } else { none }
 }
 
-// The same tubes, with at least as many of the tune's steps side by side.
-spec fn is_rival(other: [Note], order: [Note], tune: [Pitch]) -> Bool {
-  is_permutation(other, order) and side_by_side(other, tune) >= side_by_side(order, tune)
-}
-
 // Tries every way to hang the tubes after the first `settled`. With eight tubes there are 5,040.
 fn best_order(order: [Note], settled: Size, judge: Judge) -> List<Note> {
   claim is_permutation(result, order)
@@ -199,13 +181,6 @@ fn best_order(order: [Note], settled: Size, judge: Judge) -> List<Note> {
   best
 }
 
-// The same tubes, with the first `settled` of them where they were.
-spec fn is_reordering(other: [Note], order: [Note], settled: Int) -> Bool {
-  other.size == order.size
-    and is_permutation(other, order)
-    and every place in 0..min(settled, order.size) { other[place] == order[place] }
-}
-
 // Compares orders in a time that doesn't grow with the tune. `steps_between` counts the tune's
 // steps between each two notes, in either direction, and `joined_now` is the current order's score.
 type Judge {
@@ -230,35 +205,6 @@ fn Judge.new(current: [Note], tune: [Pitch], keeps_apart: Bool) -> Judge {
   }
 
   Judge { current, joined_now: side_by_side(current, tune), keeps_apart, steps_between }
-}
-
-spec fn Judge.has_counted(self, taken: [Step]) -> Bool {
-  every a: Note {
-    every b: Note {
-      @steps_between[a][b] == taken.count(step => step.joins(a, b))
-    }
-  }
-}
-
-spec fn Step.joins(self, a: Note, b: Note) -> Bool {
-  (@from == a and @to == b) or (@from == b and @to == a)
-}
-
-spec fn Judge.joined(self, order: [Note]) -> Int {
-  links(order).sum(link => @steps_between[link.from][link.to])
-}
-
-// An order's merit, without the tie-break.
-spec fn Judge.standing(self, order: [Note]) -> (Bool, Int, Int) {
-  (@joined(order) >= @joined_now, if @keeps_apart { -sourness(order) } else { 0 }, @joined(order))
-}
-
-// From each tube to the next, all the way round.
-spec fn links(order: [Note]) -> [Step] {
-  range_list(0, order.size).map(place => Step {
-    from: order[place],
-    to: order[if place + 1 < order.size { place + 1 } else { 0 }],
-  })
 }
 
 // An order that loses steps is worse than any that doesn't. Then the better one has fewer sour

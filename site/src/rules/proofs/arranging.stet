@@ -1,5 +1,5 @@
 // Why the search's best order is the best of all, although it judges by a table and never moves the
-// first tube. And which order it finds when semitones don't matter.
+// first tube.
 part of arranging
 
 // Any other order can be turned to start with the same tube, and the search has tried that one.
@@ -85,23 +85,4 @@ proof fn next_tube_is_unsettled(other: [Note], order: [Note], settled: Size) {
     prove other[..settled] == order[..settled]
     count_of_concat(other[..settled], other[settled..], other[settled])
   }
-}
-
-// The search with no thought of semitones: most steps, then fewest tubes moved, then the first
-// that's met. It tries each tube from `settled` up to `end` in the first unsettled place.
-spec fn Judge.by_steps_alone(self, order: [Note], settled: Int, end: Int) -> [Note] {
-  decreases (order.size - settled, end)
-
-  if not (0 <= settled < end <= order.size) { return order }
-  best = @by_steps_alone(order, settled, end - 1)
-  next = @by_steps_alone(exchanged(order, settled, end - 1), settled + 1, order.size)
-  if (@joined(next), @unmoved(next)) > (@joined(best), @unmoved(best)) { next } else { best }
-}
-
-spec fn Judge.unmoved(self, order: [Note]) -> Int {
-  range_list(0, order.size).count(at => @current.get(at) == order[at])
-}
-
-spec fn exchanged(order: [Note], a: Int, b: Int) -> [Note] {
-  range_list(0, order.size).map(at => order[if at == a { b } else if at == b { a } else { at }])
 }
