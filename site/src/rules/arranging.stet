@@ -6,7 +6,11 @@ import ./notes { Note, Pitch }
 part specs/arranging
 part proofs/arranging
 
-// The order is a circle, so its last tube is beside its first.
+// The order is a circle, so its first tube comes after its last.
+fn next_tube(order: [Note], place: Size) -> Note {
+  if place + 1 < order.size { order[place + 1] } else { order[0] }
+}
+
 pub fn are_neighbors(order: [Note], a: Pitch, b: Pitch) -> Bool {
   claim result == any i in 0..order.size {
     any j in 0..order.size {
@@ -15,7 +19,7 @@ pub fn are_neighbors(order: [Note], a: Pitch, b: Pitch) -> Bool {
   }
 
   for place, note in order {
-    next = if place + 1 < order.size { order[place + 1] } else { order[0] }
+    next = next_tube(order, place)
     if (note == a and next == b) or (note == b and next == a) { return true }
   }
 
@@ -54,6 +58,8 @@ pub fn side_by_side(order: [Note], tune: [Pitch]) -> Int {
 // Two tubes that hang side by side, and are a semitone apart.
 pub data SourPair { lower: Note, upper: Note }
 
+fn are_semitone_apart(a: Note, b: Note) -> Bool { (a - b).abs() == 1 }
+
 // They're listed going round from the first tube.
 pub fn sour_pairs(order: [Note]) -> List<SourPair> {
   claim every pair in result { pair.upper == pair.lower + 1 }
@@ -75,8 +81,8 @@ pub fn sour_pairs(order: [Note]) -> List<SourPair> {
 
     invariant found.size == links(order)[..place].count(link => link.is_semitone())
 
-    next = if place + 1 < order.size { order[place + 1] } else { order[0] }
-    if (note - next).abs() == 1 {
+    next = next_tube(order, place)
+    if are_semitone_apart(note, next) {
       found.push(SourPair { lower: min(note, next), upper: max(note, next) })
     }
   }
@@ -93,6 +99,22 @@ pub fn sour_pairs_left(current: [Note], rehung: [Note]) -> SourPairsLeft {
   SourPairsLeft {
     kept: later.filter(pair => now.has(pair)),
     made: later.filter(pair => not now.has(pair)),
+  }
+}
+
+// What makes one order better than another. Ranks are compared field by field, from the top, and
+// the higher is the better.
+data Rank {
+  sweetness: Int,  // This is minus the number of sour pairs, or zero if they don't matter.
+  score: Int,
+}
+
+Rank is Ordered
+
+fn Rank.of(order: [Note], tune: [Pitch], keeps_apart: Bool) -> Rank {
+  Rank {
+    sweetness: if keeps_apart { -sour_pairs(order).size } else { 0 },
+    score: side_by_side(order, tune),
   }
 }
 
@@ -140,9 +162,9 @@ pub fn suggest(order: [Note], tune: [Pitch], keeps_apart: Bool = false) -> List<
     search_is_enough(order, tune, judge, best, other)
   }
 
-  gained = side_by_side(best, tune) - side_by_side(order, tune)
-  parted = if keeps_apart { sour_pairs(order).size - sour_pairs(best).size } else { 0 }
-  if gained >= 0 and (parted, gained) > (0, 0) { best } else { none }
+  now = Rank.of(order, tune, keeps_apart)
+  promised = Rank.of(best, tune, keeps_apart)
+  if promised.score >= now.score and promised > now { best } else { none }
 }
 
 // Tries every way to hang the tubes after the first `settled`. With eight tubes there are 5,040.
@@ -151,6 +173,14 @@ fn best_order(order: [Note], settled: Size, judge: Judge) -> List<Note> {
   claim judge.keeps_apart or result == judge.by_steps_alone(order, settled, order.size)
   claim every other: List<Note> {
     if is_reordering(other, order, settled) { judge.standing(other) <= judge.standing(result) }
+  }
+
+  // The last tube has only one place left.
+  if settled == order.size - 1 {
+    prove exchanged(order, settled, settled) == order
+    prove judge.by_steps_alone(order, settled, settled) == order
+    prove judge.by_steps_alone(order, order.size, order.size) == order
+    return order
   }
 
   var best: List<Note> = order
@@ -181,11 +211,20 @@ fn best_order(order: [Note], settled: Size, judge: Judge) -> List<Note> {
   best
 }
 
+// What the search goes by. It's compared field by field too.
+data Merit {
+  keeps_score: Bool,  // An order that lowers the score is worse than any that doesn't.
+  rank: Rank,
+  unmoved: Int,  // Ties go to the order that leaves more tubes where they are.
+}
+
+Merit is Ordered
+
 // Compares orders in a time that doesn't grow with the tune. `steps_between` counts the tune's
-// steps between each two notes, in either direction, and `joined_now` is the current order's score.
+// steps between each two notes, in either direction.
 type Judge {
   current: List<Note>,
-  joined_now: Int,
+  current_score: Int,
   keeps_apart: Bool,
   steps_between: List<List<Int>>,
 }
@@ -194,7 +233,7 @@ type Judge {
 
 fn Judge.new(current: [Note], tune: [Pitch], keeps_apart: Bool) -> Judge {
   claim result.has_counted(steps_in(tune)) and result.current == current
-  claim result.joined_now == side_by_side(current, tune) and result.keeps_apart == keeps_apart
+  claim result.current_score == side_by_side(current, tune) and result.keeps_apart == keeps_apart
 
   var steps_between = List.filled(notes.highest + 1, List.filled(notes.highest + 1, 0))
   for step in steps(tune) {
@@ -204,25 +243,26 @@ fn Judge.new(current: [Note], tune: [Pitch], keeps_apart: Bool) -> Judge {
     steps_between[step.to][step.from] += 1
   }
 
-  Judge { current, joined_now: side_by_side(current, tune), keeps_apart, steps_between }
+  Judge { current, current_score: side_by_side(current, tune), keeps_apart, steps_between }
 }
 
-// An order that loses steps is worse than any that doesn't. Then the better one has fewer sour
-// pairs, if they matter, then more steps, and then leaves more tubes where they are.
-fn Judge.merit(self, order: [Note]) -> (Bool, Int, Int, Int) {
-  claim (result.0, result.1, result.2) == @standing(order) and result.3 == @unmoved(order)
+fn Judge.merit(self, order: [Note]) -> Merit {
+  spec standing = @standing(order)
+  claim result.keeps_score == standing.keeps_score
+  claim result.rank.sweetness == standing.sweetness and result.rank.score == standing.score
+  claim result.unmoved == @unmoved(order)
 
-  var sour = 0, joined = 0, unmoved = 0
+  var sour = 0, score = 0, unmoved = 0
   for place, note in order {
-    invariant joined == links(order)[..place].sum(link => @steps_between[link.from][link.to])
+    invariant score == links(order)[..place].sum(link => @steps_between[link.from][link.to])
     invariant sour
       == if @keeps_apart { links(order)[..place].count(link => link.is_semitone()) } else { 0 }
 
-    next = order[(place + 1) % order.size]
-    if @keeps_apart and (note - next).abs() == 1 { sour += 1 }
-    joined += @steps_between[note][next]
+    next = next_tube(order, place)
+    if @keeps_apart and are_semitone_apart(note, next) { sour += 1 }
+    score += @steps_between[note][next]
     if note == @current[place] { unmoved += 1 }
   }
 
-  (joined >= @joined_now, -sour, joined, unmoved)
+  Merit { keeps_score: score >= @current_score, rank: Rank { sweetness: -sour, score }, unmoved }
 }

@@ -5,7 +5,7 @@ part of arranging
 // Any other order can be turned to start with the same tube, and the search has tried that one.
 proof fn search_is_enough(order: [Note], tune: [Pitch], judge: Judge, best: [Note], other: [Note]) {
   require is_hangable(order), is_permutation(best, order), is_rival(other, order, tune)
-  require judge.has_counted(steps_in(tune)), judge.joined_now == side_by_side(order, tune)
+  require judge.has_counted(steps_in(tune)), judge.current_score == side_by_side(order, tune)
   require every tried: List<Note> {
     if is_reordering(tried, order, 1) { judge.standing(tried) <= judge.standing(best) }
   }
@@ -25,7 +25,7 @@ proof fn search_is_enough(order: [Note], tune: [Pitch], judge: Judge, best: [Not
 
 proof fn turning_changes_nothing(order: [Note], first: Int, judge: Judge) {
   require 0 <= first < order.size
-  claim judge.joined(order[first..] + order[..first]) == judge.joined(order)
+  claim judge.score(order[first..] + order[..first]) == judge.score(order)
   claim sourness(order[first..] + order[..first]) == sourness(order)
 
   prove links(order[first..] + order[..first]) == links(order)[first..] + links(order)[..first]
@@ -33,12 +33,12 @@ proof fn turning_changes_nothing(order: [Note], first: Int, judge: Judge) {
 
 proof fn judges_rightly(order: [Note], other: [Note], tune: [Pitch], judge: Judge) {
   require is_hangable(order), is_permutation(other, order), judge.has_counted(steps_in(tune))
-  claim judge.joined(other) == side_by_side(other, tune)
+  claim judge.score(other) == side_by_side(other, tune)
 
   permutation_distinct(other, order, note => note)
   prove is_hangable(other)
   counts_either_way(other, steps_in(tune))
-  prove judge.joined(other)
+  prove judge.score(other)
     == links(other).sum(link => steps_in(tune).count(step => step.joins(link.from, link.to)))
   prove side_by_side(other, tune)
     == steps_in(tune).count(step => are_neighbors(other, step.from, step.to))

@@ -24,7 +24,7 @@ spec fn Step.is_semitone(self) -> Bool { @to == @from + 1 or @from == @to + 1 }
 
 spec fn sourness(order: [Note]) -> Int { links(order).count(link => link.is_semitone()) }
 
-// Fewest sour pairs, if they matter, and then most steps. The higher rank is the better.
+// Fewest sour pairs, if they matter, and then the highest score. The higher rank is the better.
 spec fn rank(order: [Note], tune: [Pitch], keeps_apart: Bool) -> (Int, Int) {
   (if keeps_apart { -sourness(order) } else { 0 }, side_by_side(order, tune))
 }
@@ -49,7 +49,8 @@ spec fn Judge.has_counted(self, taken: [Step]) -> Bool {
   }
 }
 
-spec fn Judge.joined(self, order: [Note]) -> Int {
+// The order's score, going by the judge's table.
+spec fn Judge.score(self, order: [Note]) -> Int {
   links(order).sum(link => @steps_between[link.from][link.to])
 }
 
@@ -58,8 +59,16 @@ spec fn Judge.unmoved(self, order: [Note]) -> Int {
 }
 
 // An order's merit, without the tie-break.
-spec fn Judge.standing(self, order: [Note]) -> (Bool, Int, Int) {
-  (@joined(order) >= @joined_now, if @keeps_apart { -sourness(order) } else { 0 }, @joined(order))
+spec data Standing { keeps_score: Bool, sweetness: Int, score: Int }
+
+Standing is Ordered
+
+spec fn Judge.standing(self, order: [Note]) -> Standing {
+  Standing {
+    keeps_score: @score(order) >= @current_score,
+    sweetness: if @keeps_apart { -sourness(order) } else { 0 },
+    score: @score(order),
+  }
 }
 
 // The search with no thought of semitones: most steps, then fewest tubes moved, then the first
@@ -70,7 +79,7 @@ spec fn Judge.by_steps_alone(self, order: [Note], settled: Int, end: Int) -> [No
   if not (0 <= settled < end <= order.size) { return order }
   best = @by_steps_alone(order, settled, end - 1)
   next = @by_steps_alone(exchanged(order, settled, end - 1), settled + 1, order.size)
-  if (@joined(next), @unmoved(next)) > (@joined(best), @unmoved(best)) { next } else { best }
+  if (@score(next), @unmoved(next)) > (@score(best), @unmoved(best)) { next } else { best }
 }
 
 spec fn exchanged(order: [Note], a: Int, b: Int) -> [Note] {
