@@ -1,6 +1,7 @@
 // Finds the shift at which a tune best fits the tubes that are hung.
 import ./notes { Note }
-import ./tune { Sheet, Shift, max_shift }
+import ./sheet { Sheet }
+import ./tune { Shift, Tune, max_shift }
 
 // A tune is `settled` if there's nothing better to offer, and `unreachable` if no shift puts every
 // note within reach. It `needs_octaves` if it's out of reach, and only a shift that changes its
@@ -9,7 +10,7 @@ pub type Fit = settled | offer(Shift) | needs_octaves | unreachable
 
 // These don't come from the code, so that a slip in its counting can't change what's proved.
 spec fn fits(sheet: Sheet, shift: Shift, hung: [Note]) -> Bool {
-  every pitch in sheet.tune(shift, hung).notes { 67 <= pitch <= 91 }
+  every pitch in Tune.of(sheet, shift, hung).notes { 67 <= pitch <= 91 }
 }
 
 // Where only some notes have octaves, a shift has to move every note by just that much.
@@ -17,7 +18,7 @@ spec fn is_faithful(sheet: Sheet, shift: Shift, hung: [Note]) -> Bool {
   sheet.written.all(note => note.octave is none)
     or sheet.written.all(note => note.octave is not none)
     or every at in 0..sheet.written.size {
-      sheet.tune(shift, hung).notes[at] == sheet.tune(0, hung).notes[at] + shift
+      Tune.of(sheet, shift, hung).notes[at] == Tune.of(sheet, 0, hung).notes[at] + shift
     }
 }
 
@@ -26,7 +27,8 @@ spec fn may_offer(sheet: Sheet, shift: Shift, hung: [Note]) -> Bool {
 }
 
 spec fn tubeless(sheet: Sheet, shift: Shift, hung: [Note]) -> Int {
-  range_list(67, 92).count(note => sheet.tune(shift, hung).notes.has(note) and not hung.has(note))
+  range_list(67, 92)
+    .count(note => Tune.of(sheet, shift, hung).notes.has(note) and not hung.has(note))
 }
 
 // Ties go to whole octaves, then to the shift nearest zero, then upward.
@@ -38,9 +40,9 @@ spec fn wins_tie(a: Shift, b: Shift) -> Bool {
 pub fn fit(sheet: Sheet, present: Shift, hung: [Note]) -> Fit {
   // If any note has an octave, an offer leaves every two notes as far apart as with no shift.
   claim if result is :offer(offered) and sheet.written.any(note => note.octave is not none) {
-    every i, a in sheet.tune(0, hung).notes {
-      every j, b in sheet.tune(0, hung).notes {
-        sheet.tune(offered, hung).notes[i] - sheet.tune(offered, hung).notes[j] == a - b
+    every i, a in Tune.of(sheet, 0, hung).notes {
+      every j, b in Tune.of(sheet, 0, hung).notes {
+        Tune.of(sheet, offered, hung).notes[i] - Tune.of(sheet, offered, hung).notes[j] == a - b
       }
     }
   }
@@ -105,7 +107,7 @@ fn bends_melody(sheet: Sheet, shift: Shift, hung: [Note]) -> Bool {
   claim result == not is_faithful(sheet, shift, hung)
 
   if sheet.written.all(note => note.octave is none) { return false }
-  sheet.tune(shift, hung).notes != sheet.tune(0, hung).notes.map(pitch => pitch + shift)
+  Tune.of(sheet, shift, hung).notes != Tune.of(sheet, 0, hung).notes.map(pitch => pitch + shift)
 }
 
 // A shift that puts every note within reach, and how many different notes it leaves with no tube.
@@ -117,7 +119,7 @@ fn try_shift(sheet: Sheet, shift: Shift, hung: [Note]) -> Trial? {
     trial.shift == shift and trial.missing == tubeless(sheet, shift, hung)
   }
 
-  moved = sheet.tune(shift, hung)
+  moved = Tune.of(sheet, shift, hung)
   if not moved.is_in_reach() { return none }
   Trial { shift, missing: moved.missing_from(hung).size }
 }

@@ -56,11 +56,11 @@ test "the offer is the first of the best, with the shifts listed as the ties go"
   for size in 1..36 { shifts.extend([size, -size]) }
 
   is_mixed = Set.of(sheet.written.map(note => note.octave is none)).size == 2
-  unshifted = sheet.tune(0, hung).notes
+  unshifted = Tune.of(sheet, 0, hung).notes
 
   var missing = Map<Shift, Int>(), allowed = List<Shift>()
   for shift in shifts {
-    melody = sheet.tune(shift, hung).notes
+    melody = Tune.of(sheet, shift, hung).notes
     if melody.all(pitch => 67 <= pitch <= 91) {
       missing[shift] = Set.of(melody.filter(pitch => hung.all(note => note != pitch))).size
       if not is_mixed or melody.map(pitch => pitch - shift) == unshifted { allowed.push(shift) }

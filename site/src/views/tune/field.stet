@@ -1,6 +1,7 @@
 // Where a tune is typed or a song is taken, and the warnings about words that weren't read.
 import widgets/dialog
-import ../../rules/tune { Sheet, Song, max_characters }
+import ../../rules/sheet { Sheet, max_characters }
+import ../../rules/songs { Song }
 import ../../state/favoring
 
 pub view TuneField() {
@@ -31,9 +32,9 @@ action try_song(song: Song) {
   skip if running
 
   favoring.read_again()
-  text = favoring.text
-  is_their_own = not text.is_blank() and Song.all.all(it => it.text != text)
-  if not is_their_own or await may_replace_with(song) { favoring.replace_tune(song.text) }
+  if not songs.is_own_tune(favoring.text) or await may_replace_with(song) {
+    favoring.replace_tune(song.text)
+  }
 }
 
 fn may_replace_with(song: Song) -> Bool {

@@ -1,6 +1,7 @@
 // The "Favor a tune" panel. It reads the tune once, and hands it to each of its parts.
 import ../../rules/arranging
-import ../../rules/tune { Sheet }
+import ../../rules/sheet { Sheet }
+import ../../rules/tune { Tune }
 import ../../state/design
 import ../../state/favoring
 import ./advice { Advice }
@@ -12,7 +13,7 @@ import ./wind_share { WindShare }
 
 pub view TunePanel() {
   live sheet = Sheet.read(favoring.text)
-  live tune = @sheet.tune(favoring.shift, design.order)
+  live tune = Tune.of(@sheet, favoring.shift, design.order)
   live steps = arranging.steps(@tune.notes)
 
   <TuneField/>

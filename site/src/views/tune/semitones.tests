@@ -2,10 +2,9 @@ import test_tabs { BrowserTab, css, open_tab }
 import ../../audio/speaker { Speaker }
 import ../../helpers {
   SilentSpeaker, apart, hung, open_with_tune, promises, reload_to_tune_panel, score,
-  show_tune_panel, store_chime, suggested,
+  show_tune_panel, store_chime, suggested, tune_of,
 }
 import ../../rules/chime { Chime }
-import ../../rules/tune { Sheet }
 
 with test_tabs, Speaker = SilentSpeaker {}
 
@@ -17,7 +16,7 @@ const none_higher = "No other order of these tubes has a higher score and no sou
 
 fn open_with_tubes(tubes: Str, text: Str) -> BrowserTab {
   var saved = Chime(:hirajoshi, :aluminum)
-  saved.rehang(Sheet.read(tubes).tune(0, []).notes.filter_map(pitch => Note.of(pitch)))
+  saved.rehang(tune_of(tubes, []).notes.filter_map(pitch => Note.of(pitch)))
   tab = open_with_tune(text)
   store_chime(tab, saved)
   expect hung(tab) == tubes

@@ -2,7 +2,8 @@
 import icons { Icon }
 import ../../rules/fitting
 import ../../rules/notes
-import ../../rules/tune { Sheet, Shift, Tune, max_shift }
+import ../../rules/sheet { Sheet }
+import ../../rules/tune { Shift, Tune, max_shift }
 import ../../state/design
 import ../../state/favoring
 
@@ -32,7 +33,7 @@ pub view BestShift(sheet: Sheet) {
 
   match @fit {
     :settled => {}
-    :offer(shift) => <Offer shift={shift} tune={sheet.tune(shift, design.order)}/>
+    :offer(shift) => <Offer shift={shift} tune={Tune.of(sheet, shift, design.order)}/>
     :needs_octaves => <p>
       "To get a shift that brings this tune within reach and keeps its melody, put an octave on every note."
     </p>

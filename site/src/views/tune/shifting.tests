@@ -4,7 +4,7 @@ import ../../helpers {
   SilentSpeaker, hung, open_with_tune, reload_to_tune_panel, score, shift_shown, show_tune_panel,
   shown,
 }
-import ../../rules/tune { Song }
+import ../../rules/songs { Song }
 
 with test_tabs, Speaker = SilentSpeaker {}
 
