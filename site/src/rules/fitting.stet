@@ -9,7 +9,7 @@ import ./tune { Shift, Tune, max_shift }
 pub type Fit = settled | offer(Shift) | needs_octaves | unreachable
 
 // These don't come from the code, so that a slip in its counting can't change what's proved.
-spec fn fits(sheet: Sheet, shift: Shift, hung: [Note]) -> Bool {
+spec fn is_within_reach(sheet: Sheet, shift: Shift, hung: [Note]) -> Bool {
   every pitch in Tune.of(sheet, shift, hung).notes { 67 <= pitch <= 91 }
 }
 
@@ -23,7 +23,7 @@ spec fn is_faithful(sheet: Sheet, shift: Shift, hung: [Note]) -> Bool {
 }
 
 spec fn may_offer(sheet: Sheet, shift: Shift, hung: [Note]) -> Bool {
-  fits(sheet, shift, hung) and is_faithful(sheet, shift, hung)
+  is_within_reach(sheet, shift, hung) and is_faithful(sheet, shift, hung)
 }
 
 spec fn tubeless(sheet: Sheet, shift: Shift, hung: [Note]) -> Int {
@@ -67,11 +67,12 @@ pub fn fit(sheet: Sheet, present: Shift, hung: [Note]) -> Fit {
   }
 
   // There's an offer just when it would help, so taking one never leads to another.
-  claim (result is :unreachable) == every other: Shift { not fits(sheet, other, hung) }
+  claim (result is :unreachable) == every other: Shift { not is_within_reach(sheet, other, hung) }
   claim (result is :needs_octaves or result is :unreachable)
-    == (not fits(sheet, present, hung) and every other: Shift { not may_offer(sheet, other, hung) })
+    == (not is_within_reach(sheet, present, hung)
+      and every other: Shift { not may_offer(sheet, other, hung) })
   claim (result is :settled)
-    == (fits(sheet, present, hung) and every other: Shift {
+    == (is_within_reach(sheet, present, hung) and every other: Shift {
       if may_offer(sheet, other, hung) {
         tubeless(sheet, present, hung) <= tubeless(sheet, other, hung)
       }
@@ -90,10 +91,10 @@ pub fn fit(sheet: Sheet, present: Shift, hung: [Note]) -> Fit {
 }
 
 fn is_reachable(sheet: Sheet, hung: [Note]) -> Bool {
-  claim result == any shift: Shift { fits(sheet, shift, hung) }
+  claim result == any shift: Shift { is_within_reach(sheet, shift, hung) }
 
   for shift in -max_shift..=max_shift {
-    invariant every other in -36..shift { not fits(sheet, other, hung) }
+    invariant every other in -36..shift { not is_within_reach(sheet, other, hung) }
 
     if try_shift(sheet, shift, hung) is not none { return true }
   }
@@ -101,20 +102,11 @@ fn is_reachable(sheet: Sheet, hung: [Note]) -> Bool {
   false
 }
 
-// A note with no octave finds its tube afresh at each shift, and may jump an octave against the
-// others. That's only allowed in a tune with no octaves at all.
-fn bends_melody(sheet: Sheet, shift: Shift, hung: [Note]) -> Bool {
-  claim result == not is_faithful(sheet, shift, hung)
-
-  if sheet.written.all(note => note.octave is none) { return false }
-  Tune.of(sheet, shift, hung).notes != Tune.of(sheet, 0, hung).notes.map(pitch => pitch + shift)
-}
-
 // A shift that puts every note within reach, and how many different notes it leaves with no tube.
 data Trial { shift: Shift, missing: Int }
 
 fn try_shift(sheet: Sheet, shift: Shift, hung: [Note]) -> Trial? {
-  claim (result is not none) == fits(sheet, shift, hung)
+  claim (result is not none) == is_within_reach(sheet, shift, hung)
   claim if result is some(trial) {
     trial.shift == shift and trial.missing == tubeless(sheet, shift, hung)
   }
@@ -122,6 +114,15 @@ fn try_shift(sheet: Sheet, shift: Shift, hung: [Note]) -> Trial? {
   moved = Tune.of(sheet, shift, hung)
   if not moved.is_in_reach() { return none }
   Trial { shift, missing: moved.missing_from(hung).size }
+}
+
+// A note with no octave finds its tube afresh at each shift, and may jump an octave against the
+// others. That's only allowed in a tune with no octaves at all.
+fn Trial.is_faithful(self, sheet: Sheet, hung: [Note]) -> Bool {
+  claim result == is_faithful(sheet, @shift, hung)
+
+  if sheet.written.all(note => note.octave is none) { return true }
+  Tune.of(sheet, @shift, hung).notes == Tune.of(sheet, 0, hung).notes.map(pitch => pitch + @shift)
 }
 
 // The lowest is best.
@@ -151,7 +152,7 @@ fn best_trial(sheet: Sheet, hung: [Note]) -> Trial? {
 
     trial = try_shift(sheet, shift, hung) else continue
     if best is some(leader) and leader.rank() < trial.rank() { continue }
-    if not bends_melody(sheet, shift, hung) { best = trial }
+    if trial.is_faithful(sheet, hung) { best = trial }
   }
 
   best
