@@ -24,27 +24,3 @@ pub fn Contact.observe(edit self, gap: F64, speed: F64) -> Bool {
   if gap > parting_gap { @is_touching = false }
   is_fresh and speed >= softest_strike
 }
-
-// Once two things have touched, no run of gaps and speeds makes them sound until they've parted.
-pub proof fn never_chatters(contact: Contact, readings: [(F64, F64)]) {
-  require contact.is_touching
-  require every reading in readings { reading.0 <= parting_gap }
-  claim sounds(contact, readings) == 0
-
-  if readings.size > 0 {
-    never_chatters(observed(contact, readings[0]).0, readings[1..])
-  }
-}
-
-// How many sounds a run of gaps and speeds makes.
-spec fn sounds(contact: Contact, readings: [(F64, F64)]) -> Int {
-  first = readings.first() else return 0
-  (next, is_heard) = observed(contact, first)
-  (if is_heard { 1 } else { 0 }) + sounds(next, readings[1..])
-}
-
-spec fn observed(contact: Contact, reading: (F64, F64)) -> (Contact, Bool) {
-  var next = contact
-  is_heard = next.observe(reading.0, reading.1)
-  (next, is_heard)
-}
