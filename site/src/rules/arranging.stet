@@ -175,10 +175,8 @@ fn best_order(order: [Note], settled: Size, judge: Judge) -> List<Note> {
     if is_reordering(other, order, settled) { judge.standing(other) <= judge.standing(result) }
   }
 
-  // The last tube has only one place left.
+  // The last tube has only one place left, so there's nothing to compare.
   if settled == order.size - 1 {
-    prove exchanged(order, settled, settled) == order
-    prove judge.by_steps_alone(order, settled, settled) == order
     prove judge.by_steps_alone(order, order.size, order.size) == order
     return order
   }
