@@ -1,20 +1,21 @@
 // The tune's notes as they were read, and those of them that no tube sounds.
 import ../../rules/arranging
 import ../../rules/chime { max_tubes }
-import ../../rules/notes
+import ../../rules/notes { Pitch }
 import ../../rules/tune { Tune }
 import ../../state/design
 import ../note_colors { Chip }
 
-// The tune as it was read, with a link between each two notes that hang side by side.
-pub view LinkedNotes(tune: Tune) {
+// The tune as it was read, with a link between each two notes that hang side by side. It takes just
+// the notes, since a long tune is slower to draw from a whole Tune.
+pub view LinkedNotes(tune: [Pitch]) {
   <div class="chips linked">
-    for at, note in tune.notes key at {
+    for at, note in tune key at {
       <span
         class.missing={not design.current.has(note)}
         class.out-of-reach={not notes.is_in_reach(note)}
-        class.joined={at > 0 and arranging.are_neighbors(design.order, tune.notes[at - 1], note)}
-        class.repeated={at > 0 and tune.notes[at - 1] == note}
+        class.joined={at > 0 and arranging.are_neighbors(design.order, tune[at - 1], note)}
+        class.repeated={at > 0 and tune[at - 1] == note}
       >
         <Chip note={note}/>
       </span>

@@ -20,7 +20,7 @@ pub view TunePanel() {
   <UnreadWords sheet={@sheet}/>
   if not favoring.text.is_blank() { <ShiftButtons/> }
   if not @tune.notes.is_empty() {
-    <LinkedNotes tune={@tune}/>
+    <LinkedNotes tune={@tune.notes}/>
     <OutOfReach tune={@tune}/>
     <MissingTubes tune={@tune}/>
     <BestShift sheet={@sheet}/>
