@@ -15,7 +15,9 @@ pub fn pentatonic() -> Chime { Chime(:major_pentatonic, :aluminum) }
 // Its notes with C6 before C5, so that the first tube of a name can't pass for the lowest.
 pub const c6_first: List<Note> = [84, 72, 74, 76, 79, 81]
 
-pub fn tune_of(text: Str, hung: [Note], shift: Shift = 0) -> Tune { Tune.of(Sheet.read(text), shift, hung) }
+pub fn tune_of(text: Str, hung: [Note], shift: Shift = 0) -> Tune {
+  Tune.of(Sheet.read(text), shift, hung)
+}
 
 // Opens the page in still air, with few frames, so that a long wait is quick.
 pub fn open_porch() -> BrowserTab {
